@@ -1,0 +1,34 @@
+// Rivers for the tests to share.
+import ./grid { Cell }
+import ./river { River }
+
+// The cells from (0, y) onward, with a letter for each step: n, e, s or w.
+pub fn course_of(y: Int, steps: Str) -> List<Cell> {
+  var course: List<Cell> = [Cell { x: 0, y }]
+  for step in steps.chars {
+    last = course[course.size - 1]
+    course.push(match step {
+      'n' => Cell { ..last, y: last.y - 1 }
+      'e' => Cell { ..last, x: last.x + 1 }
+      's' => Cell { ..last, y: last.y + 1 }
+      else => Cell { ..last, x: last.x - 1 }
+    })
+  }
+
+  course
+}
+
+// A river along row 6, with one loop to the south that holds a piece of Quibble:
+//
+//         7  10 13
+//      6 ####  #####
+//      7    #  #
+//      8  ###  ##
+//      9  #     #
+//     10  #     #
+//     11  #     #
+//     12  #######
+pub fn looped_river() -> River {
+  steps = "e".repeat(9) + "sswwsssseeeeeennnnwnn" + "e".repeat(13)
+  River.of(course_of(6, steps)) else panic("that isn't a channel")
+}
