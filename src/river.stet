@@ -1,5 +1,5 @@
 // The river's channel, and the border that it makes.
-import ./grid { Cell, Row, width }
+import ./grid { Cell, Row, height, width }
 
 // Quibble is north of the river, and Cavil is south of it.
 pub table Kingdom | title: Str {
@@ -48,6 +48,7 @@ pub fn River.covers(self, cell: Cell) -> Bool { @course.has(cell) }
 // Returns none for a cell of the channel, since the border runs down its middle.
 pub fn River.kingdom_at(self, cell: Cell) -> Kingdom? {
   claim (result is none) == @course.has(cell)
+  claim if result is some(kingdom) { (kingdom == :cavil) == lies_south(@course, cell) }
 
   if @covers(cell) { return none }
 
@@ -56,6 +57,8 @@ pub fn River.kingdom_at(self, cell: Cell) -> Kingdom? {
   mouth = @course[@course.size - 1]
   var is_south = cell.x == mouth.x and mouth.y < cell.y
   for i in 1..@course.size {
+    invariant is_south == (leaves_north_of(@course, cell) != crosses_oddly(@course, cell, i - 1))
+
     if crosses_north_of(cell, @course[i - 1], @course[i]) { is_south = not is_south }
   }
 
@@ -64,4 +67,78 @@ pub fn River.kingdom_at(self, cell: Cell) -> Kingdom? {
 
 fn crosses_north_of(cell: Cell, from: Cell, to: Cell) -> Bool {
   from.y < cell.y and (from.x <= cell.x) != (to.x <= cell.x)
+}
+
+// Whether the first `steps` steps of the course cross the line north of `cell` an odd number of
+// times.
+spec fn crosses_oddly(course: [Cell], cell: Cell, steps: Int) -> Bool {
+  if steps <= 0 or steps >= course.size { return false }
+  crosses_oddly(course, cell, steps - 1) != crosses_north_of(cell, course[steps - 1], course[steps])
+}
+
+spec fn leaves_north_of(course: [Cell], cell: Cell) -> Bool {
+  course.last() is some(mouth) and mouth.x == cell.x and mouth.y < cell.y
+}
+
+spec fn lies_south(course: [Cell], cell: Cell) -> Bool {
+  leaves_north_of(course, cell) != crosses_oddly(course, cell, course.size - 1)
+}
+
+// Nobody can walk from one kingdom into the other on dry ground.
+pub proof fn dry_neighbors_share_a_kingdom(river: River, a: Cell, b: Cell) {
+  require a.touches(b), not river.covers(a), not river.covers(b)
+  claim river.kingdom_at(a) == river.kingdom_at(b)
+
+  steps = river.course.size - 1
+  if a.x == b.x {
+    same_column(river.course, a, b, steps)
+  } else if a.x < b.x {
+    same_row(river.course, a, b, steps)
+  } else {
+    same_row(river.course, b, a, steps)
+  }
+}
+
+// Both kingdoms are always there: Quibble has the north edge, and Cavil has the south edge.
+pub proof fn each_kingdom_has_its_edge(river: River, cell: Cell) {
+  require not river.covers(cell)
+  claim if cell.y == 0 { river.kingdom_at(cell) == :quibble }
+  claim if cell.y == height - 1 { river.kingdom_at(cell) == :cavil }
+
+  if cell.y == 0 { north_edge(river.course, cell, river.course.size - 1) }
+  if cell.y == height - 1 { south_edge(river.course, cell, river.course.size - 1) }
+}
+
+proof fn same_column(course: [Cell], a: Cell, b: Cell, steps: Int) {
+  require is_channel(course), 0 <= steps < course.size
+  require a.x == b.x, a.touches(b), not course.has(a), not course.has(b)
+  claim crosses_oddly(course, a, steps) == crosses_oddly(course, b, steps)
+
+  if steps > 0 { same_column(course, a, b, steps - 1) }
+}
+
+// The two lines enclose the cells that are due north of `east`, and the river has to cross one of
+// the lines to get in or out.
+proof fn same_row(course: [Cell], west: Cell, east: Cell, steps: Int) {
+  require is_channel(course), 0 <= steps < course.size
+  require east.x == west.x + 1, east.y == west.y, not course.has(east)
+  claim (crosses_oddly(course, west, steps) != crosses_oddly(course, east, steps))
+    == (course[steps].x == east.x and course[steps].y < east.y)
+
+  if steps > 0 { same_row(course, west, east, steps - 1) }
+}
+
+proof fn north_edge(course: [Cell], cell: Cell, steps: Int) {
+  require cell.y == 0, 0 <= steps < course.size
+  claim not crosses_oddly(course, cell, steps)
+
+  if steps > 0 { north_edge(course, cell, steps - 1) }
+}
+
+proof fn south_edge(course: [Cell], cell: Cell, steps: Int) {
+  require is_channel(course), 0 <= steps < course.size
+  require cell.y == height - 1, not course.has(cell)
+  claim crosses_oddly(course, cell, steps) == (course[steps].x > cell.x)
+
+  if steps > 0 { south_edge(course, cell, steps - 1) }
 }
