@@ -1,6 +1,8 @@
-// Rivers for the tests to share.
-import ./grid { Cell }
+// Rivers and valleys for the tests to share.
+import ./erosion { Soil }
+import ./grid { Cell, cell_count }
 import ./river { River }
+import ./valley { Plot, Valley }
 
 // The cells from (0, y) onward, with a letter for each step: n, e, s or w.
 pub fn course_of(y: Int, steps: Str) -> List<Cell> {
@@ -31,4 +33,8 @@ pub fn course_of(y: Int, steps: Str) -> List<Cell> {
 pub fn looped_river() -> River {
   steps = "e".repeat(9) + "sswwsssseeeeeennnnwnn" + "e".repeat(13)
   River.of(course_of(6, steps)) else panic("that isn't a channel")
+}
+
+pub fn looped_valley(soil: Soil) -> Valley {
+  Valley { river: looped_river(), plots: [Plot { soil }; cell_count] }
 }

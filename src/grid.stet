@@ -19,6 +19,13 @@ pub table Direction | dx: Int | dy: Int {
 // Where the cell is in an array that has an item for each cell.
 pub fn Cell.index(self) -> Size { @y * width + @x }
 
+pub fn Cell.at_index(index: Size) -> Cell {
+  require index < cell_count
+  claim result.index() == index
+
+  Cell { x: index % width, y: index / width }
+}
+
 // Returns none at the edge of the map.
 pub fn Cell.toward(self, direction: Direction) -> Cell? {
   Cell { x: try Column.of(@x + direction.dx), y: try Row.of(@y + direction.dy) }
@@ -29,14 +36,7 @@ pub fn Cell.neighbors(self) -> List<Cell> { Direction.all.filter_map(way => @tow
 // Whether two cells share a side.
 pub fn Cell.touches(self, other: Cell) -> Bool { (@x - other.x).abs() + (@y - other.y).abs() == 1 }
 
-pub fn all_cells() -> List<Cell> {
-  var cells = List<Cell>()
-  for y in 0..height {
-    for x in 0..width { cells.push(Cell { x, y }) }
-  }
-
-  cells
-}
+pub fn all_cells() -> List<Cell> { List.filled_by(cell_count, index => Cell.at_index(index)) }
 
 expect Cell { x: 1, y: 1 }.touches(Cell { x: 1, y: 2 })
 expect not Cell { x: 1, y: 1 }.touches(Cell { x: 2, y: 2 })
