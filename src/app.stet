@@ -1,6 +1,11 @@
 // The state of the interface.
-import ./river { River }
+import random
+import ./landscape
+import ./valley { Valley }
 
-pub data App { river: River }
+pub data App { valley: Valley }
 
-pub fn App.new() -> App { App { river: River.straight(9) } }
+pub fn App.new(seed: u32) -> App {
+  var rng = random.new(seed)
+  App { valley: landscape.new_valley(edit rng) }
+}

@@ -10,7 +10,14 @@ import ./app { App }
 import ./view
 
 // A game of trade across a border that follows a wandering river.
-data Options is cli.Cli {}
+data Options {
+  seed: u32?,  // play valley number N, and not one that's chosen at random
+}
+
+Options is cli.Cli { seed as "--seed N" }
+
+// A valley that's chosen at random has a number that's short enough to remember.
+const random_seeds = 100_000
 
 // How long the program has to finish after a signal such as SIGTERM.
 const time_to_stop = 5s
@@ -29,8 +36,8 @@ fn run_on_screen(edit app: App) -> ui.Ending {
 }
 
 fn main() -> u8 {
-  _ = cli.read<Options>("river") catch e { return cli.report(e) }
-  var app = App.new()
+  options = cli.read<Options>("river") catch e { return cli.report(e) }
+  var app = App.new(options.seed else u32(Random.below(random_seeds)))
   ending = run_on_screen(edit app) catch e {
     return io.report(1, "river: can't use the terminal: {e}")
   }

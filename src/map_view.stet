@@ -1,0 +1,56 @@
+// Draws the map. A cell is two columns wide, which makes it about square.
+import extra/tui { Color, Frame, Style }
+import ./erosion { Soil }
+import ./grid { Cell }
+import ./river { Kingdom }
+import ./valley { Valley }
+
+pub const columns = grid.width * 2
+
+// How one cell is drawn.
+pub data Tile { glyph: Str, style: Style }
+
+const water_style = Style { color: :rgb(150, 205, 250), background: :rgb(30, 100, 185) }
+const crumbling_color: Color = :rgb(235, 205, 160)
+
+// The ground's color shows its kingdom, and is darker where the soil is firmer.
+table ground_color(kingdom: Kingdom, soil: Soil) -> Color {
+  :quibble | :sand => :rgb(88, 124, 70)
+  :quibble | :loam => :rgb(62, 102, 56)
+  :quibble | :clay => :rgb(46, 84, 50)
+  :quibble | :rock => :rgb(44, 60, 48)
+  :cavil   | :sand => :rgb(150, 112, 66)
+  :cavil   | :loam => :rgb(128, 88, 52)
+  :cavil   | :clay => :rgb(108, 68, 46)
+  :cavil   | :rock => :rgb(72, 52, 44)
+}
+
+table texture_color(kingdom: Kingdom) -> Color {
+  :quibble => :rgb(130, 165, 105)
+  :cavil   => :rgb(190, 150, 100)
+}
+
+table texture(soil: Soil) -> Str {
+  :sand => "· "
+  :loam => "  "
+  :clay => "- "
+  :rock => "^^"
+}
+
+pub fn draw(edit frame: Frame, valley: Valley) {
+  for cell in grid.all_cells() {
+    tile = ground_tile(valley, cell)
+    frame.put(cell.x * 2, cell.y, tile.glyph, tile.style)
+  }
+}
+
+fn ground_tile(valley: Valley, cell: Cell) -> Tile {
+  kingdom = valley.river.kingdom_at(cell) else return Tile { glyph: "~~", style: water_style }
+  soil = valley.plot(cell).soil
+  ground = Style { color: texture_color(kingdom), background: ground_color(kingdom, soil) }
+  if valley.bank_at(cell) is some(bank) and bank.gives_way(:usual) {
+    return Tile { glyph: "░░", style: Style { ..ground, color: crumbling_color } }
+  }
+
+  Tile { glyph: texture(soil), style: ground }
+}
