@@ -1,6 +1,7 @@
 // Draws the map. A cell is two columns wide, which makes it about square.
 import extra/tui { Color, Frame, Style }
 import ./erosion { Soil }
+import ./game { Game }
 import ./grid { Cell }
 import ./river { Kingdom }
 import ./valley { Valley }
@@ -10,6 +11,10 @@ pub const columns = grid.width * 2
 // How one cell is drawn.
 pub data Tile { glyph: Str, style: Style }
 
+const bright: Color = :rgb(255, 255, 255)
+const dark: Color = :rgb(0, 0, 0)
+const peddler_style = Style { color: dark, background: bright, bold: true }
+const town_style = Style { color: bright, background: :rgb(170, 50, 60), bold: true }
 const water_style = Style { color: :rgb(150, 205, 250), background: :rgb(30, 100, 185) }
 const crumbling_color: Color = :rgb(235, 205, 160)
 
@@ -37,11 +42,28 @@ table texture(soil: Soil) -> Str {
   :rock => "^^"
 }
 
-pub fn draw(edit frame: Frame, valley: Valley) {
+pub fn draw(edit frame: Frame, current: Game) {
   for cell in grid.all_cells() {
-    tile = ground_tile(valley, cell)
+    tile = tile_at(current, cell)
     frame.put(cell.x * 2, cell.y, tile.glyph, tile.style)
   }
+
+  for kingdom in Kingdom.all {
+    town = game.town(kingdom)
+    name_style = Style { color: bright, background: ground_color(kingdom, :rock), bold: true }
+    frame.put(town.x * 2 + 2, town.y, " {kingdom.title} ", name_style)
+  }
+
+  // She's drawn last, since she can walk behind a town's name.
+  frame.put(current.at.x * 2, current.at.y, "@ ", peddler_style)
+}
+
+fn tile_at(current: Game, cell: Cell) -> Tile {
+  if Kingdom.all.any(kingdom => cell == game.town(kingdom)) {
+    return Tile { glyph: "⌂⌂", style: town_style }
+  }
+
+  ground_tile(current.valley, cell)
 }
 
 fn ground_tile(valley: Valley, cell: Cell) -> Tile {

@@ -1,10 +1,44 @@
 // A Session runs the view with no terminal.
 import ./fixtures { looped_valley }
 
+// The peddler starts at (10, 0), due north of the loop's neck.
+fn looped_app() -> App { App { game: Game.in_valley(looped_valley(:loam)) } }
+
+// Returns the text on the screen after these keys are typed.
+fn press(edit app: App, keys: Str) -> Text {
+  var session = ui.Session.new((80, 24))
+  session.send_keys(keys, uses_alt: false)
+  session.render((edit provider) => with ui.View = edit provider { show(edit app) }).text()
+}
+
+fn screen_after(keys: Str) -> Text {
+  var app = looped_app()
+  press(edit app, keys)
+}
+
 test "the map shows the river, the soil and the banks that are crumbling" {
-  var app = App { valley: looped_valley(:sand) }, session = ui.Session.new((80, 24))
-  frame = session.render((edit provider) => with ui.View = edit provider { show(edit app) })
-  text = frame.text()
-  expect text.lines()[1].starts_with("· · ") and text.lines()[7].starts_with("~~~~")
-  expect text.contains("░░")
+  var app = App { game: Game.in_valley(looped_valley(:sand)) }
+  screen = press(edit app, "")
+  expect screen.lines()[2].starts_with("· · ") and screen.lines()[7].starts_with("~~~~")
+  expect screen.contains("░░")
+}
+
+test "arrows and letters both walk" {
+  expect screen_after("jjlkh") == screen_after("\x1b[B\x1b[B\x1b[C\x1b[A\x1b[D")
+  expect screen_after("jjlkh").contains("95 days left")
+  expect screen_after("jjlkh").lines()[2].find('@') == 20
+}
+
+test "a refusal is explained until the next step" {
+  expect screen_after("k").contains("no farther") and not screen_after("kj").contains("no farther")
+}
+
+test "the panel describes the ground that she stands on" {
+  expect screen_after("").contains("Quibble market")
+  expect screen_after("j").contains("Inland Quibble")
+  expect screen_after("j".repeat(12)).contains("The river")
+
+  bank = screen_after("j".repeat(13) + "hh")
+  expect bank.contains("Bank of Cavil") and bank.contains("loam, strength 8")
+  expect bank.contains("+3, outside") and bank.contains("0 of 8")
 }

@@ -1,0 +1,61 @@
+// The peddler and all that she can do. This module knows nothing about the screen.
+import random
+import ./grid { Cell, Direction, height }
+import ./landscape
+import ./river { Kingdom }
+import ./valley { Valley }
+
+pub const summer_days = 100
+pub const walking_days = 1
+pub const wading_days = 3
+
+// Each kingdom's town stands on the rock at its edge of the map, where the river never comes.
+pub table town(kingdom: Kingdom) -> Cell {
+  :quibble => Cell { x: 10, y: 0 }
+  :cavil   => Cell { x: 15, y: height - 1 }
+}
+
+pub table Refusal | message: Str {
+  edge_of_map     | "The road goes no farther that way."
+  no_days         | "There's not enough of the summer left for that."
+}
+
+pub type Game {
+  pub readonly valley: Valley,
+  pub readonly at: Cell,
+  // The kingdom that she's in, or the one that she left if she's wading.
+  pub readonly side: Kingdom,
+  pub readonly days: Size = summer_days,
+}
+  claim @valley.river.covers(@at) or @valley.river.kingdom_at(@at) == some(@side)
+
+pub fn Game.new(seed: u32) -> Game {
+  var rng = random.new(seed)
+  Game.in_valley(landscape.new_valley(edit rng))
+}
+
+pub fn Game.in_valley(take valley: Valley) -> Game {
+  proof if not valley.river.covers(town(:quibble)) {
+    river.each_kingdom_has_its_edge(valley.river, town(:quibble))
+  }
+
+  Game { valley, at: town(:quibble), side: :quibble }
+}
+
+pub fn Game.is_wading(self) -> Bool { @valley.river.covers(@at) }
+
+pub fn Game.walk(edit self, direction: Direction) {
+  claim if fails { identical(self, old self) }
+  claim if succeeds {
+    some(@at) == (old @at).toward(direction) and @days < old @days
+  }
+
+  to = @at.toward(direction) else fail Refusal.edge_of_map
+  landing = @valley.river.kingdom_at(to)
+  days = if landing is none { wading_days } else { walking_days }
+  if days > @days { fail Refusal.no_days }
+
+  @days -= days
+  @at = to
+  @side = landing else @side
+}
