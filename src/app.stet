@@ -1,16 +1,53 @@
 // The state of the interface, and what the player can do to it.
 import ./game { Game }
+import ./goods { Good, good_count }
 import ./grid { Direction }
+
+pub type Mode = walking | handling(Good)
 
 pub data App {
   game: Game,
+  mode: Mode = :walking,
   // What came of the last key.
   message: Text = "",
 }
 
 pub fn App.new(seed: u32) -> App { App { game: Game.new(seed) } }
 
+pub fn App.switch_to(edit self, mode: Mode) {
+  @mode = mode
+  @message.clear()
+}
+
 pub fn App.walk(edit self, direction: Direction) {
   @message.clear()
   @game.walk(direction) catch refusal { @message = refusal.message }
+}
+
+pub fn App.handle_goods(edit self) {
+  if @game.is_in_town() { @switch_to(:handling(:wool)) }
+}
+
+pub fn App.select_next(edit self, selected: Good, step: Int) {
+  @switch_to(:handling(Good.all[(Int(selected) + step).floor_mod(good_count)]))
+}
+
+pub type Way = into_pack | out_of_pack
+
+// Moves up to `crates` crates. It's only a refusal if not even one can be moved.
+pub fn App.move_crates(edit self, good: Good, way: Way, crates: Int) {
+  @message.clear()
+  for moved in 0..crates {
+    move_crate(edit @game, good, way) catch refusal {
+      if moved == 0 { @message = refusal.message }
+      return
+    }
+  }
+}
+
+fn move_crate(edit current: Game, good: Good, way: Way) {
+  match way {
+    :into_pack => current.buy(good)
+    :out_of_pack => current.sell(good)
+  }
 }

@@ -1,13 +1,19 @@
 // The peddler and all that she can do. This module knows nothing about the screen.
+part trade
+
 import random
+import ./goods { Good, Load }
 import ./grid { Cell, Direction, height }
 import ./landscape
+import ./market { Market }
 import ./river { Kingdom }
 import ./valley { Valley }
 
 pub const summer_days = 100
 pub const walking_days = 1
 pub const wading_days = 3
+pub const starting_coins = 30
+pub const pack_size = 10
 
 // Each kingdom's town stands on the rock at its edge of the map, where the river never comes.
 pub table town(kingdom: Kingdom) -> Cell {
@@ -18,6 +24,12 @@ pub table town(kingdom: Kingdom) -> Cell {
 pub table Refusal | message: Str {
   edge_of_map     | "The road goes no farther that way."
   no_days         | "There's not enough of the summer left for that."
+  no_coins        | "You can't afford that."
+  not_in_town     | "There's no market here."
+  not_made_here   | "That's only for sale across the river."
+  sold_out        | "That's sold out until next summer."
+  pack_is_full    | "Your pack is full."
+  none_in_pack    | "You have none of that in your pack."
 }
 
 pub type Game {
@@ -26,7 +38,11 @@ pub type Game {
   // The kingdom that she's in, or the one that she left if she's wading.
   pub readonly side: Kingdom,
   pub readonly days: Size = summer_days,
+  pub readonly purse: Size = starting_coins,
+  pub readonly pack: Load = Load {},
+  pub readonly market: Market,
 }
+  claim @pack.total() <= pack_size
   claim @valley.river.covers(@at) or @valley.river.kingdom_at(@at) == some(@side)
 
 pub fn Game.new(seed: u32) -> Game {
@@ -39,7 +55,7 @@ pub fn Game.in_valley(take valley: Valley) -> Game {
     river.each_kingdom_has_its_edge(valley.river, town(:quibble))
   }
 
-  Game { valley, at: town(:quibble), side: :quibble }
+  Game { valley, at: town(:quibble), side: :quibble, market: Market.usual() }
 }
 
 pub fn Game.is_wading(self) -> Bool { @valley.river.covers(@at) }

@@ -32,3 +32,43 @@ test "she can't walk off the map, or past the end of summer" {
   game.walk_far(:north, 2)
   expect game.walk(:north) fails :no_days
 }
+
+fn Game.buy_many(edit self, good: Good, crates: Int) {
+  for _ in 0..crates { @buy(good) }
+}
+
+test "a town sells only what it makes, while her coins last" {
+  var game = looped_game()
+  expect game.buy(:salt) fails :not_made_here
+  game.buy_many(:amber, 2)
+  expect game.purse == 2 and game.pack.count(:amber) == 2
+  expect game.buy(:wool) fails :no_coins
+}
+
+test "she can't buy more than her pack holds, or than the town has" {
+  var game = Game { ..looped_game(), purse: 1000 }
+  game.buy_many(:amber, 10)
+  expect game.buy(:amber) fails :pack_is_full
+  game.pack = Load {}
+  game.buy_many(:amber, 2)
+  expect game.buy(:amber) fails :sold_out
+}
+
+test "selling a crate back undoes buying it" {
+  var game = looped_game()
+  game.buy(:wool)
+  game.sell(:wool)
+  expect game.purse == 30 and game.market == Market.usual()
+  expect game.sell(:wool) fails :none_in_pack
+}
+
+test "foreign goods fetch more, but only in town" {
+  var game = looped_game()
+  game.pack.add_crate(:silk)
+  game.walk(:south)
+  expect game.sell(:silk) fails :not_in_town
+  expect game.buy(:wool) fails :not_in_town
+  game.walk(:north)
+  game.sell(:silk)
+  expect game.purse == 66
+}

@@ -30,6 +30,12 @@ table ground_color(kingdom: Kingdom, soil: Soil) -> Color {
   :cavil   | :rock => :rgb(72, 52, 44)
 }
 
+// For text that's about one kingdom.
+pub table kingdom_color(kingdom: Kingdom) -> Color {
+  :quibble => :green
+  :cavil   => :yellow
+}
+
 table texture_color(kingdom: Kingdom) -> Color {
   :quibble => :rgb(130, 165, 105)
   :cavil   => :rgb(190, 150, 100)

@@ -2,10 +2,14 @@
 import extra/term_ui as ui
 import extra/tui { Key, Style }
 import ./app { App }
-import ./game { Game }
+import ./game { Game, pack_size }
+import ./goods { Good }
 import ./grid { Direction }
 import ./inspector
+import ./ledger
 import ./map_view
+
+const hint = Style { dim: true }
 
 table keys_toward(direction: Direction) -> [Key; 2] {
   :west  => [:left, :char('h')]
@@ -14,25 +18,56 @@ table keys_toward(direction: Direction) -> [Key; 2] {
   :east  => [:right, :char('l')]
 }
 
+fn is_steered(direction: Direction) -> Bool {
+  keys_toward(direction).any(key => ui.is_pressed(key))
+}
+
 pub fn show(edit app: App) {
   ui.label(status(app.game), style: Style { bold: true })
   ui.row(height: :fixed(grid.height), gap: 1, () => {
     ui.canvas(width: :fixed(map_view.columns), (edit frame) => map_view.draw(edit frame, app.game))
-    ui.column(width: :fill, () => inspector.show(app.game, app.game.at))
+    ui.column(width: :fill, () => {
+      inspector.show(app.game, app.game.at)
+      ui.spacer()
+      ledger.show_prices(app.game)
+    })
   })
 
   ui.column(height: :fixed(3), () => ui.text(app.message))
-  ui.label("arrows walk  q quit")
 
-  for direction in Direction.all {
-    for key in keys_toward(direction) {
-      if ui.is_pressed(key) { app.walk(direction) }
-    }
+  match app.mode {
+    :walking => walking_keys(edit app)
+    :handling(good) => goods_dialog(edit app, good)
   }
-
-  if ui.is_pressed(:char('q')) { ui.quit() }
 }
 
 fn status(current: Game) -> Text {
-  "Let the River Carry It   {current.days.with_noun("day", "days")} left"
+  days = current.days.with_noun("day", "days")
+  coins = current.purse.with_noun("coin", "coins")
+  "Let the River Carry It   {days} left   {coins}   pack {current.pack.total()}/{pack_size}"
+}
+
+fn walking_keys(edit app: App) {
+  ui.label("arrows walk  Enter trade  q quit", style: hint)
+  for direction in Direction.all {
+    if is_steered(direction) { app.walk(direction) }
+  }
+
+  if ui.is_pressed(:enter) { app.handle_goods() }
+  if ui.is_pressed(:char('q')) { ui.quit() }
+}
+
+fn goods_dialog(edit app: App, good: Good) {
+  ui.dialog("goods", "{app.game.side.title} market", gap: 1, () => {
+    ui.column(() => ledger.show_stall(app.game, good))
+    ui.text("→ buy one   t buy all    ↑↓ choose\n← sell one  s sell all   Enter done", style: hint)
+
+    if is_steered(:north) { app.select_next(good, -1) }
+    if is_steered(:south) { app.select_next(good, 1) }
+    if is_steered(:east) { app.move_crates(good, :into_pack, 1) }
+    if is_steered(:west) { app.move_crates(good, :out_of_pack, 1) }
+    if ui.is_pressed(:char('t')) { app.move_crates(good, :into_pack, pack_size) }
+    if ui.is_pressed(:char('s')) { app.move_crates(good, :out_of_pack, pack_size) }
+    if ui.is_pressed(:enter) or ui.is_pressed(:escape) { app.switch_to(:walking) }
+  })
 }

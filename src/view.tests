@@ -42,3 +42,15 @@ test "the panel describes the ground that she stands on" {
   expect bank.contains("Bank of Cavil") and bank.contains("loam, strength 8")
   expect bank.contains("+3, outside") and bank.contains("0 of 8")
 }
+
+test "the market's dialog buys and sells one crate, or as many as it can" {
+  expect screen_after("\r").contains("for sale")
+  expect screen_after("\rlllh\r").contains("24 coins   pack 2/10")
+  expect screen_after("\rjt\r").contains("2 coins   pack 2/10")
+  expect screen_after("\rts\x1b").contains("30 coins   pack 0/10")
+}
+
+test "buying all is refused only if she can't buy any" {
+  expect not screen_after("\rjt").contains("afford") and screen_after("\rjtt").contains("afford")
+  expect screen_after("\rkt").contains("only for sale across the river")
+}
