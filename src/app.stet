@@ -2,6 +2,7 @@
 import ./game { Game }
 import ./goods { Good, good_count }
 import ./grid { Direction }
+import ./story
 
 pub type Mode = walking | handling(Good)
 
@@ -20,8 +21,19 @@ pub fn App.switch_to(edit self, mode: Mode) {
 }
 
 pub fn App.walk(edit self, direction: Direction) {
-  @message.clear()
-  @game.walk(direction) catch refusal { @message = refusal.message }
+  (side, duty) = (@game.side, @game.market.duty_on(@game.pack))
+  @game.walk(direction) catch refusal {
+    @message = refusal.message
+    return
+  }
+
+  @message = if @game.side != side {
+    story.crossing(@game.side, duty)
+  } else if @game.is_wading() and duty > 0 {
+    story.duty_ahead(side.other(), duty)
+  } else {
+    ""
+  }
 }
 
 pub fn App.handle_goods(edit self) {

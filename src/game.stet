@@ -21,15 +21,16 @@ pub table town(kingdom: Kingdom) -> Cell {
   :cavil   => Cell { x: 15, y: height - 1 }
 }
 
-pub table Refusal | message: Str {
-  edge_of_map     | "The road goes no farther that way."
-  no_days         | "There's not enough of the summer left for that."
-  no_coins        | "You can't afford that."
-  not_in_town     | "There's no market here."
-  not_made_here   | "That's only for sale across the river."
-  sold_out        | "That's sold out until next summer."
-  pack_is_full    | "Your pack is full."
-  none_in_pack    | "You have none of that in your pack."
+pub table Refusal   | message: Str {
+  edge_of_map       | "The road goes no farther that way."
+  no_days           | "There's not enough of the summer left for that."
+  no_coins          | "You can't afford that."
+  no_coins_for_duty | "You can't pay the duty, so the customs men won't let you ashore."
+  not_in_town       | "There's no market here."
+  not_made_here     | "That's only for sale across the river."
+  sold_out          | "That's sold out until next summer."
+  pack_is_full      | "Your pack is full."
+  none_in_pack      | "You have none of that in your pack."
 }
 
 pub type Game {
@@ -60,18 +61,37 @@ pub fn Game.in_valley(take valley: Valley) -> Game {
 
 pub fn Game.is_wading(self) -> Bool { @valley.river.covers(@at) }
 
+// Duty falls due when she climbs out of the river in the kingdom that she didn't come from.
 pub fn Game.walk(edit self, direction: Direction) {
+  claim succeeds
+    == old (@at.toward(direction) is some(next)
+      and @days >= (if @valley.river.covers(next) { wading_days } else { walking_days })
+      and (@valley.river.kingdom_at(next) != some(@side.other())
+        or @purse >= @market.duty_on(@pack)))
   claim if fails { identical(self, old self) }
   claim if succeeds {
     some(@at) == (old @at).toward(direction) and @days < old @days
   }
 
+  claim @purse == old @purse - if @side == old @side { 0 } else { @market.duty_on(@pack) }
+  claim identical(self, Game { ..old self, at: @at, side: @side, days: @days, purse: @purse })
+
+  // She can't be charged for crossing a border that she couldn't see.
+  claim if not (old self).is_wading() { @side == old @side and @purse == old @purse }
+
   to = @at.toward(direction) else fail Refusal.edge_of_map
   landing = @valley.river.kingdom_at(to)
+  proof if not @is_wading() and landing is not none {
+    river.dry_neighbors_share_a_kingdom(@valley.river, @at, to)
+  }
+
   days = if landing is none { wading_days } else { walking_days }
+  duty = if landing == some(@side.other()) { @market.duty_on(@pack) } else { 0 }
   if days > @days { fail Refusal.no_days }
+  if duty > @purse { fail Refusal.no_coins_for_duty }
 
   @days -= days
+  @purse -= duty
   @at = to
   @side = landing else @side
 }

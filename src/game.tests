@@ -72,3 +72,39 @@ test "foreign goods fetch more, but only in town" {
   game.sell(:silk)
   expect game.purse == 66
 }
+
+// She's wading at the bottom of the loop, with 24 coins and two crates of wool.
+fn game_in_midstream() -> Game {
+  var game = looped_game()
+  game.buy_many(:wool, 2)
+  game.walk_far(:south, 12)
+  game
+}
+
+test "duty is charged once for each crossing, in both directions" {
+  var game = game_in_midstream()
+  expect game.purse == 24
+  game.walk_far(:south, 2)
+  expect game.purse == 12
+  game.walk_far(:north, 3)
+  expect game.purse == 0 and game.side == :quibble
+}
+
+test "wading in and turning back is free" {
+  var game = game_in_midstream()
+  game.walk(:east)
+  game.walk(:north)
+  expect game.purse == 24 and game.side == :quibble
+}
+
+test "if she can't pay, she can't land, but she can go back" {
+  var game = Game { ..game_in_midstream(), purse: 11 }
+  expect game.walk(:south) fails :no_coins_for_duty
+  game.walk(:north)
+}
+
+test "an empty pack crosses free, even with an empty purse" {
+  var game = Game { ..looped_game(), purse: 0 }
+  game.walk_far(:south, 13)
+  expect game.side == :cavil
+}

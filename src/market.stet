@@ -33,3 +33,16 @@ pub fn Market.prices_of(self, good: Good) -> Prices { @prices[Int(good)] }
 pub fn Market.price_in(self, good: Good, kingdom: Kingdom) -> Int {
   if good.maker == kingdom { @prices_of(good).home } else { @prices_of(good).abroad }
 }
+
+// Both kingdoms charge on every crate that comes in, even one of their own that's coming home.
+pub fn Market.duty_on(self, load: Load) -> Int {
+  claim result
+    == load.count(:wool) * @prices_of(:wool).duty
+      + load.count(:amber) * @prices_of(:amber).duty
+      + load.count(:salt) * @prices_of(:salt).duty
+      + load.count(:silk) * @prices_of(:silk).duty
+  claim result >= 0
+  claim if load.is_empty() { result == 0 }
+
+  Good.all.sum(good => load.count(good) * @prices_of(good).duty)
+}

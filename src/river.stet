@@ -7,6 +7,10 @@ pub table Kingdom | title: Str {
   cavil           | "Cavil"
 }
 
+pub fn Kingdom.other(self) -> Kingdom {
+  if self == :quibble { :cavil } else { :quibble }
+}
+
 // `course` lists the channel's cells, from upstream to downstream.
 pub type River { pub readonly course: List<Cell> }
   claim is_channel(@course)

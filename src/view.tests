@@ -54,3 +54,9 @@ test "buying all is refused only if she can't buy any" {
   expect not screen_after("\rjt").contains("afford") and screen_after("\rjtt").contains("afford")
   expect screen_after("\rkt").contains("only for sale across the river")
 }
+
+test "she's told the duty in midstream, before she pays it" {
+  expect screen_after("\rll\r" + "j".repeat(12)).contains("Cavil will want 12 coins")
+  expect screen_after("\rll\r" + "j".repeat(13)).contains("charge you 12 coins")
+  expect screen_after("j".repeat(13)).contains("nothing to charge")
+}
