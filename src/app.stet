@@ -37,7 +37,17 @@ pub fn App.walk(edit self, direction: Direction) {
 }
 
 pub fn App.handle_goods(edit self) {
-  if @game.is_in_town() { @switch_to(:handling(:wool)) }
+  if @game.is_wading() {
+    @message = game.Refusal.in_the_river.message
+    return
+  }
+
+  // Start at the good that she most likely came to move.
+  (pack, stored) = (@game.pack, @game.stored_at(@game.at))
+  likeliest = Good.all.first_where(good => pack.count(good) + stored.count(good) > 0)
+    else Good.all.first_where(good => good.maker == @game.side)
+    else panic("each kingdom makes something")
+  @switch_to(:handling(likeliest))
 }
 
 pub fn App.select_next(edit self, selected: Good, step: Int) {
@@ -59,7 +69,7 @@ pub fn App.move_crates(edit self, good: Good, way: Way, crates: Int) {
 
 fn move_crate(edit current: Game, good: Good, way: Way) {
   match way {
-    :into_pack => current.buy(good)
-    :out_of_pack => current.sell(good)
+    :into_pack => if current.is_in_town() { current.buy(good) } else { current.fetch(good) }
+    :out_of_pack => if current.is_in_town() { current.sell(good) } else { current.store(good) }
   }
 }

@@ -1,9 +1,9 @@
 // The peddler and all that she can do. This module knows nothing about the screen.
-part trade
+part storing, trade
 
 import random
 import ./goods { Good, Load }
-import ./grid { Cell, Direction, height }
+import ./grid { Cell, Direction, cell_count, height }
 import ./landscape
 import ./market { Market }
 import ./river { Kingdom }
@@ -31,6 +31,8 @@ pub table Refusal   | message: Str {
   sold_out          | "That's sold out until next summer."
   pack_is_full      | "Your pack is full."
   none_in_pack      | "You have none of that in your pack."
+  none_stored       | "There's none of that stored here."
+  in_the_river      | "You can't do that in the river."
 }
 
 pub type Game {
@@ -42,7 +44,10 @@ pub type Game {
   pub readonly purse: Size = starting_coins,
   pub readonly pack: Load = Load {},
   pub readonly market: Market,
+  stores: [Load; cell_count] = [Load {}; cell_count],
 }
+  // Nothing is stored on the border, so every crate on the ground is in one kingdom.
+  claim every cell in @valley.river.course { @stores[cell.index()].is_empty() }
   claim @pack.total() <= pack_size
   claim @valley.river.covers(@at) or @valley.river.kingdom_at(@at) == some(@side)
 

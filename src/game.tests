@@ -108,3 +108,27 @@ test "an empty pack crosses free, even with an empty purse" {
   game.walk_far(:south, 13)
   expect game.side == :cavil
 }
+
+test "crates stay where she stores them, until she fetches them" {
+  var game = looped_game()
+  game.buy_many(:wool, 3)
+  game.walk(:south)
+  for _ in 0..2 { game.store(:wool) }
+  expect game.store(:amber) fails :none_in_pack
+
+  game.walk(:south)
+  expect game.fetch(:wool) fails :none_stored
+  game.walk(:north)
+  game.fetch(:wool)
+  expect game.pack.count(:wool) == 2 and game.stored_at(game.at).count(:wool) == 1
+}
+
+test "she can't store in the river, or fetch into a full pack" {
+  var wading = game_in_midstream()
+  expect wading.store(:wool) fails :in_the_river
+
+  var game = looped_game()
+  game.buy_many(:wool, 10)
+  game.stores[game.at.index()].add_crate(:silk)
+  expect game.fetch(:silk) fails :pack_is_full
+}

@@ -35,3 +35,10 @@ pub spec fn differs_by(before: Load, after: Load, good: Good, crates: Int) -> Bo
     after.count(other) == before.count(other) + if other == good { crates } else { 0 }
   }
 }
+
+// As in "3 wool, 1 silk".
+pub fn Load.describe(self) -> Text {
+  Good.all.filter(good => @count(good) > 0).map(good => "{@count(good)} {good.name}").join(", ")
+}
+
+expect Load { crates: [3, 0, 0, 1] }.describe() == "3 wool, 1 silk"

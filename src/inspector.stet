@@ -5,12 +5,17 @@ import ./erosion { Bank }
 import ./game { Game }
 import ./grid { Cell }
 
-const rows = 6
+const rows = 7
 
 pub fn show(current: Game, cell: Cell) {
   ui.column(height: :fixed(rows), () => {
     ui.label(place_name(current, cell), style: Style { bold: true })
     if not current.valley.river.covers(cell) { ground(current, cell) }
+
+    stored = current.stored_at(cell)
+    if not stored.is_empty() {
+      ui.text("Stored {stored.describe()}", style: Style { color: :cyan })
+    }
   })
 }
 

@@ -33,6 +33,17 @@ pub fn show_stall(current: Game, selected: Good) {
   }
 }
 
+pub fn show_store(current: Game, selected: Good) {
+  ui.label(line("", ["stored", "in pack"], 10), style: heading)
+  for good in Good.all {
+    cells: List<Text> = [
+      crates(current.stored_at(current.at).count(good)),
+      crates(current.pack.count(good)),
+    ]
+    ui.label(line(good.name, cells, 10), style: Style { reverse: good == selected })
+  }
+}
+
 fn crates(count: Size) -> Text {
   if count == 0 { "-" } else { "{count}" }
 }

@@ -15,6 +15,7 @@ const bright: Color = :rgb(255, 255, 255)
 const dark: Color = :rgb(0, 0, 0)
 const peddler_style = Style { color: dark, background: bright, bold: true }
 const town_style = Style { color: bright, background: :rgb(170, 50, 60), bold: true }
+const store_style = Style { color: dark, background: :rgb(250, 210, 70), bold: true }
 const water_style = Style { color: :rgb(150, 205, 250), background: :rgb(30, 100, 185) }
 const crumbling_color: Color = :rgb(235, 205, 160)
 
@@ -68,6 +69,8 @@ fn tile_at(current: Game, cell: Cell) -> Tile {
   if Kingdom.all.any(kingdom => cell == game.town(kingdom)) {
     return Tile { glyph: "⌂⌂", style: town_style }
   }
+
+  if not current.stored_at(cell).is_empty() { return Tile { glyph: "[]", style: store_style } }
 
   ground_tile(current.valley, cell)
 }

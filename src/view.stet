@@ -48,7 +48,7 @@ fn status(current: Game) -> Text {
 }
 
 fn walking_keys(edit app: App) {
-  ui.label("arrows walk  Enter trade  q quit", style: hint)
+  ui.label("arrows walk  Enter goods  q quit", style: hint)
   for direction in Direction.all {
     if is_steered(direction) { app.walk(direction) }
   }
@@ -58,9 +58,21 @@ fn walking_keys(edit app: App) {
 }
 
 fn goods_dialog(edit app: App, good: Good) {
-  ui.dialog("goods", "{app.game.side.title} market", gap: 1, () => {
-    ui.column(() => ledger.show_stall(app.game, good))
-    ui.text("→ buy one   t buy all    ↑↓ choose\n← sell one  s sell all   Enter done", style: hint)
+  title = if app.game.is_in_town() { "{app.game.side.title} market" } else { "Store goods here" }
+  ui.dialog("goods", title, width: :fixed(42), gap: 1, () => {
+    if app.game.is_in_town() {
+      ui.column(() => ledger.show_stall(app.game, good))
+      ui.text(
+        "→ buy one    t buy all    ↑↓ choose\n← sell one   s sell all   Enter done",
+        style: hint,
+      )
+    } else {
+      ui.column(() => ledger.show_store(app.game, good))
+      ui.text(
+        "→ take one   t take all   ↑↓ choose\n← store one  s store all  Enter done",
+        style: hint,
+      )
+    }
 
     if is_steered(:north) { app.select_next(good, -1) }
     if is_steered(:south) { app.select_next(good, 1) }

@@ -60,3 +60,11 @@ test "she's told the duty in midstream, before she pays it" {
   expect screen_after("\rll\r" + "j".repeat(13)).contains("charge you 12 coins")
   expect screen_after("j".repeat(13)).contains("nothing to charge")
 }
+
+test "stored goods show on the map, and in the panel" {
+  stored = "\rt\rj\rsl\r"
+  expect screen_after(stored).contains("Stored 9 wool")
+    and screen_after(stored).contains("pack 1/10")
+  expect screen_after(stored + "j").lines()[2].find_bytes("[]") == 20
+  expect screen_after("j".repeat(12) + "\r").contains("can't do that in the river")
+}
