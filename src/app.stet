@@ -4,7 +4,7 @@ import ./goods { Good, good_count }
 import ./grid { Direction }
 import ./story
 
-pub type Mode = walking | handling(Good)
+pub type Mode = walking | handling(Good) | making_camp
 
 pub data App {
   game: Game,
@@ -34,6 +34,14 @@ pub fn App.walk(edit self, direction: Direction) {
   } else {
     ""
   }
+}
+
+pub fn App.wait_for_spring(edit self) {
+  flood = @game.coming_flood()
+  outcome = @game.outcome(@game.valley.spring(flood))
+  @game.pass_winter(flood)
+  @mode = :walking
+  @message = story.spring_news(flood, outcome)
 }
 
 pub fn App.handle_goods(edit self) {

@@ -38,3 +38,11 @@ pub fn looped_river() -> River {
 pub fn looped_valley(soil: Soil) -> Valley {
   Valley { river: looped_river(), plots: [Plot { soil }; cell_count] }
 }
+
+// A clay valley whose loop is cut off by a usual or a high flood, but not by a low one.
+pub fn valley_with_a_worn_neck() -> Valley {
+  var worn = looped_valley(:clay)
+  worn.plots[Cell { x: 10, y: 6 }.index()].wear = 9  // Its bend is 2.
+  worn.plots[Cell { x: 11, y: 6 }.index()].wear = 8  // Its bend is 3.
+  worn
+}

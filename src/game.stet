@@ -1,13 +1,15 @@
 // The peddler and all that she can do. This module knows nothing about the screen.
-part storing, trade
+part seasons, storing, trade
 
+import arrays
 import random
+import ./erosion { Flood }
 import ./goods { Good, Load }
 import ./grid { Cell, Direction, cell_count, height }
 import ./landscape
 import ./market { Market }
 import ./river { Kingdom }
-import ./valley { Valley }
+import ./valley { Spring, Valley }
 
 pub const summer_days = 100
 pub const walking_days = 1
@@ -36,6 +38,8 @@ pub table Refusal   | message: Str {
 }
 
 pub type Game {
+  pub readonly seed: u32,
+  pub readonly summer: Size = 1,
   pub readonly valley: Valley,
   pub readonly at: Cell,
   // The kingdom that she's in, or the one that she left if she's wading.
@@ -53,15 +57,15 @@ pub type Game {
 
 pub fn Game.new(seed: u32) -> Game {
   var rng = random.new(seed)
-  Game.in_valley(landscape.new_valley(edit rng))
+  Game.in_valley(landscape.new_valley(edit rng), seed)
 }
 
-pub fn Game.in_valley(take valley: Valley) -> Game {
+pub fn Game.in_valley(take valley: Valley, seed: u32 = 0) -> Game {
   proof if not valley.river.covers(town(:quibble)) {
     river.each_kingdom_has_its_edge(valley.river, town(:quibble))
   }
 
-  Game { valley, at: town(:quibble), side: :quibble, market: Market.usual() }
+  Game { seed, valley, at: town(:quibble), side: :quibble, market: Market.usual() }
 }
 
 pub fn Game.is_wading(self) -> Bool { @valley.river.covers(@at) }

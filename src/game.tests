@@ -1,4 +1,4 @@
-import ./fixtures { looped_valley }
+import ./fixtures { looped_valley, valley_with_a_worn_neck }
 
 // The peddler starts at (10, 0), due north of the loop's neck.
 fn looped_game() -> Game { Game.in_valley(looped_valley(:clay)) }
@@ -131,4 +131,54 @@ test "she can't store in the river, or fetch into a full pack" {
   game.buy_many(:wool, 10)
   game.stores[game.at.index()].add_crate(:silk)
   expect game.fetch(:silk) fails :pack_is_full
+}
+
+// She has left a crate of wool inland at (10, 1), two on the neck at (10, 6) and three in the loop
+// at (10, 10), where she stands with four more and no coins.
+fn game_with_stores() -> Game {
+  var game = Game.in_valley(valley_with_a_worn_neck())
+  game.buy_many(:wool, 10)
+  for (steps, crates) in [(1, 1), (5, 2), (4, 3)] {
+    game.walk_far(:south, steps)
+    for _ in 0..crates { game.store(:wool) }
+  }
+
+  game
+}
+
+test "a cutoff takes her and her stores over the border free, and the water takes what's on the neck" {
+  var game = game_with_stores()
+  outcome = game.outcome(game.valley.spring(:high))
+  expect (outcome.stayed.total(), outcome.lost.total(), outcome.moved.total()) == (1, 2, 7)
+
+  game.pass_winter(:high)
+  expect game.side == :cavil and game.purse == 0 and game.days == 100 and game.summer == 2
+  expect game.stored_at(Cell { x: 10, y: 1 }).total() == 1
+  expect game.stored_at(Cell { x: 10, y: 6 }).is_empty()
+
+  for _ in 0..3 { game.fetch(:wool) }
+  game.walk_far(:south, 7)
+  game.walk_far(:east, 5)
+  for _ in 0..7 { game.sell(:wool) }
+  expect game.purse == 70
+}
+
+test "if the water takes her camp, she loses her pack and starts again in town" {
+  var game = game_with_stores()
+  game.walk_far(:north, 4)
+  expect game.outcome(game.valley.spring(:high)).must_swim
+  game.pass_winter(:high)
+  expect game.is_in_town() and game.side == :quibble and game.pack.is_empty()
+}
+
+test "wintering in midstream isn't a way to dodge the duty" {
+  var game = game_in_midstream()
+  game.pass_winter(each(Flood.all))
+  expect game.side == :quibble and game.pack.is_empty()
+}
+
+test "about half of all floods are usual, and a quarter are high" {
+  floods = List.filled_by(1000, summer => Game { ..looped_game(), summer }.coming_flood())
+  expect 450 < floods.count(flood => flood == :usual) < 550
+  expect 200 < floods.count(flood => flood == :high) < 300
 }

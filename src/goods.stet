@@ -1,4 +1,5 @@
 // The goods that are traded, which are counted in crates.
+import arrays
 import ./river { Kingdom }
 
 pub table Good | maker: Kingdom {
@@ -20,6 +21,10 @@ pub fn Load.total(self) -> Int {
 }
 
 pub fn Load.is_empty(self) -> Bool { @total() == 0 }
+
+pub fn Load.plus(self, other: Load) -> Load {
+  Load { crates: arrays.filled_by(index => @crates[index] + other.crates[index]) }
+}
 
 pub fn Load.add_crate(edit self, good: Good) { @crates[Int(good)] += 1 }
 

@@ -1,4 +1,6 @@
 // The sentences that tell the player what has happened.
+import ./erosion { Flood }
+import ./game { Outcome }
 import ./river { Kingdom }
 
 pub fn coins(count: Int) -> Text { count.with_noun("coin", "coins") }
@@ -13,4 +15,31 @@ pub fn crossing(kingdom: Kingdom, duty: Int) -> Text {
   }
 
   "{kingdom.title}'s customs men count every crate, and charge you {coins(duty)}."
+}
+
+table flood_news(flood: Flood) -> Str {
+  :low   => "The flood was low."
+  :usual => "The flood was as usual."
+  :high  => "The flood was high."
+}
+
+pub fn spring_news(flood: Flood, outcome: Outcome) -> Text {
+  var news = Text(flood_news(flood))
+  if not outcome.moved.is_empty() {
+    news.add(" Duty free: {outcome.moved.describe()} changed country!")
+  }
+
+  if not outcome.lost.is_empty() { news.add(" The water took {outcome.lost.describe()}.") }
+  if outcome.must_swim { news.add(" You had to swim for town.") }
+  news
+}
+
+// A few words on an outcome that's still to come.
+pub fn prospect(outcome: Outcome) -> Text {
+  var parts = List<Text>()
+  if not outcome.moved.is_empty() { parts.push("{outcome.moved.total()} over the border") }
+  if not outcome.stayed.is_empty() { parts.push("{outcome.stayed.total()} on the same side") }
+  if not outcome.lost.is_empty() { parts.push("{outcome.lost.total()} lost") }
+  if outcome.must_swim { parts.push("you swim") }
+  if parts.is_empty() { "no crates at stake" } else { parts.join(", ") }
 }

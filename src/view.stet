@@ -2,12 +2,14 @@
 import extra/term_ui as ui
 import extra/tui { Key, Style }
 import ./app { App }
+import ./erosion { Flood }
 import ./game { Game, pack_size }
 import ./goods { Good }
 import ./grid { Direction }
 import ./inspector
 import ./ledger
 import ./map_view
+import ./story
 
 const hint = Style { dim: true }
 
@@ -38,22 +40,24 @@ pub fn show(edit app: App) {
   match app.mode {
     :walking => walking_keys(edit app)
     :handling(good) => goods_dialog(edit app, good)
+    :making_camp => camp_dialog(edit app)
   }
 }
 
 fn status(current: Game) -> Text {
   days = current.days.with_noun("day", "days")
-  coins = current.purse.with_noun("coin", "coins")
-  "Let the River Carry It   {days} left   {coins}   pack {current.pack.total()}/{pack_size}"
+  coins = story.coins(current.purse)
+  "Let the River Carry It   Summer {current.summer}   {days} left   {coins}   pack {current.pack.total()}/{pack_size}"
 }
 
 fn walking_keys(edit app: App) {
-  ui.label("arrows walk  Enter goods  q quit", style: hint)
+  ui.label("arrows walk  Enter goods  w winter  q quit", style: hint)
   for direction in Direction.all {
     if is_steered(direction) { app.walk(direction) }
   }
 
   if ui.is_pressed(:enter) { app.handle_goods() }
+  if ui.is_pressed(:char('w')) { app.switch_to(:making_camp) }
   if ui.is_pressed(:char('q')) { ui.quit() }
 }
 
@@ -81,5 +85,25 @@ fn goods_dialog(edit app: App, good: Good) {
     if ui.is_pressed(:char('t')) { app.move_crates(good, :into_pack, pack_size) }
     if ui.is_pressed(:char('s')) { app.move_crates(good, :out_of_pack, pack_size) }
     if ui.is_pressed(:enter) or ui.is_pressed(:escape) { app.switch_to(:walking) }
+  })
+}
+
+fn camp_dialog(edit app: App) {
+  ui.dialog("camp", "Camp here until spring?", width: :fixed(70), gap: 1, () => {
+    ui.column(() => {
+      ui.label("Your crates, if the flood is")
+      for flood in Flood.all {
+        outcome = app.game.outcome(app.game.valley.spring(flood))
+        is_bad = outcome.must_swim or not outcome.lost.is_empty()
+        ui.label("  {flood.name.pad_end(7)}{story.prospect(outcome)}", style: Style {
+          color: if is_bad { :red } else { :usual },
+        })
+      }
+    })
+
+    ui.label("y wait for spring   n not yet", style: hint)
+
+    if ui.is_pressed(:char('y')) { app.wait_for_spring() }
+    if ui.is_pressed(:char('n')) or ui.is_pressed(:escape) { app.switch_to(:walking) }
   })
 }

@@ -1,5 +1,5 @@
 // A Session runs the view with no terminal.
-import ./fixtures { looped_valley }
+import ./fixtures { looped_valley, valley_with_a_worn_neck }
 
 // The peddler starts at (10, 0), due north of the loop's neck.
 fn looped_app() -> App { App { game: Game.in_valley(looped_valley(:loam)) } }
@@ -67,4 +67,17 @@ test "stored goods show on the map, and in the panel" {
     and screen_after(stored).contains("pack 1/10")
   expect screen_after(stored + "j").lines()[2].find_bytes("[]") == 20
   expect screen_after("j".repeat(12) + "\r").contains("can't do that in the river")
+}
+
+test "before she camps she sees what's at stake, and afterward what happened" {
+  var app = App { game: Game.in_valley(valley_with_a_worn_neck(), seed: 1) }
+  asked = press(edit app, "\rt\rjjjjjj\rh\rjjjjw")
+  expect asked.contains("low    10 on the same side")
+    and asked.contains("high   9 over the border, 1 lost")
+  expect press(edit app, "n").contains("Summer 1")
+
+  expect app.game.coming_flood() != :low
+  told = press(edit app, "wy")
+  expect told.contains("Summer 2") and told.contains("9 wool changed country")
+  expect told.contains("took 1")
 }

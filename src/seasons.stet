@@ -1,0 +1,76 @@
+// Waiting for spring, and what the flood does to whatever stays still.
+part of game
+
+// The seed fixes the height of each flood, so nothing that the player does can change it.
+pub fn Game.coming_flood(self) -> Flood {
+  var rng = random.stream(@seed, @summer)
+  landscape.draw_flood(edit rng)
+}
+
+// She camps where she is, and the next summer begins. If the water takes her camp, she loses her
+// pack and swims for the town of the kingdom that she was in.
+pub fn Game.pass_winter(edit self, flood: Flood) {
+  spec foreseen = (old @valley).spring(flood)
+  claim identical(@valley, foreseen.after)
+  claim @purse == old @purse
+  claim every cell: Cell {
+    @stored_at(cell) == if foreseen.washes(cell) { Load {} } else { (old self).stored_at(cell) }
+  }
+
+  claim if foreseen.fate(old @at) is some(kingdom) {
+    @at == old @at and @side == kingdom and @pack == old @pack
+  } else {
+    @at == town(old @side) and @side == old @side and @pack.is_empty()
+  }
+
+  spring = @valley.spring(flood)
+  @stores = arrays.filled_by(index => if spring.washes(Cell.at_index(index)) {
+    Load {}
+  } else {
+    @stores[index]
+  })
+
+  if spring.fate(@at) is some(kingdom) {
+    @side = kingdom
+  } else {
+    @at = town(@side)
+    @pack = Load {}
+    proof if not spring.after.river.covers(@at) {
+      river.each_kingdom_has_its_edge(spring.after.river, @at)
+    }
+  }
+
+  @valley = spring.after
+  @summer += 1
+  @days = summer_days
+  @market = Market.usual()
+}
+
+// What a spring does to her crates, both on the ground and in her pack.
+pub data Outcome {
+  moved: Load = Load {},
+  stayed: Load = Load {},
+  lost: Load = Load {},
+  must_swim: Bool,
+}
+
+pub fn Game.outcome(self, spring: Spring) -> Outcome {
+  var outcome = Outcome { must_swim: spring.washes(@at) }
+  for cell in grid.all_cells() {
+    load = if cell == @at { @stored_at(cell).plus(@pack) } else { @stored_at(cell) }
+    if load.is_empty() { continue }
+
+    fate = spring.fate(cell)
+    edit tally = if fate is none {
+      outcome.lost
+    } else if fate == @valley.river.kingdom_at(cell) {
+      outcome.stayed
+    } else {
+      outcome.moved
+    }
+
+    tally = tally.plus(load)
+  }
+
+  outcome
+}
