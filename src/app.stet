@@ -36,6 +36,16 @@ pub fn App.walk(edit self, direction: Direction) {
   }
 }
 
+pub fn App.dig(edit self) {
+  @message = story.dug
+  @game.dig() catch refusal { @message = refusal.message }
+}
+
+pub fn App.plant(edit self) {
+  @message = story.planted
+  @game.plant() catch refusal { @message = refusal.message }
+}
+
 pub fn App.wait_for_spring(edit self) {
   flood = @game.coming_flood()
   outcome = @game.outcome(@game.valley.spring(flood))

@@ -1,6 +1,6 @@
 // Rivers and valleys for the tests to share.
 import ./erosion { Soil }
-import ./grid { Cell, cell_count }
+import ./grid { Cell, cell_count, height, width }
 import ./river { River }
 import ./valley { Plot, Valley }
 
@@ -36,7 +36,12 @@ pub fn looped_river() -> River {
 }
 
 pub fn looped_valley(soil: Soil) -> Valley {
-  Valley { river: looped_river(), plots: [Plot { soil }; cell_count] }
+  var plots = [Plot { soil }; cell_count]
+  for x in 0..width {
+    for y in [0, height - 1] { plots[Cell { x, y }.index()].soil = :rock }
+  }
+
+  Valley { river: looped_river(), plots }
 }
 
 // A clay valley whose loop is cut off by a usual or a high flood, but not by a low one.

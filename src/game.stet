@@ -1,15 +1,15 @@
 // The peddler and all that she can do. This module knows nothing about the screen.
-part seasons, storing, trade
+part earthworks, seasons, storing, trade
 
 import arrays
 import random
-import ./erosion { Flood }
+import ./erosion { Flood, Soil }
 import ./goods { Good, Load }
 import ./grid { Cell, Direction, cell_count, height }
 import ./landscape
 import ./market { Market }
 import ./river { Kingdom }
-import ./valley { Spring, Valley }
+import ./valley { Cover, Plot, Spring, Valley }
 
 pub const summer_days = 100
 pub const walking_days = 1
@@ -35,6 +35,10 @@ pub table Refusal   | message: Str {
   none_in_pack      | "You have none of that in your pack."
   none_stored       | "There's none of that stored here."
   in_the_river      | "You can't do that in the river."
+  solid_rock        | "It's solid rock."
+  ditch_in_the_way  | "There's a ditch here already."
+  willow_in_the_way | "There's a willow here already."
+  goods_in_the_way  | "Your goods are in the way."
 }
 
 pub type Game {

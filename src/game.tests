@@ -182,3 +182,51 @@ test "about half of all floods are usual, and a quarter are high" {
   expect 450 < floods.count(flood => flood == :usual) < 550
   expect 200 < floods.count(flood => flood == :high) < 300
 }
+
+test "two ditches through the neck cut off the loop in any flood" {
+  var game = looped_game()
+  game.walk_far(:south, 6)
+  game.dig()
+  game.walk(:east)
+  game.dig()
+  game.walk_far(:south, 4)
+  expect game.days == 100 - 11 - 2 * 11
+
+  game.pass_winter(each(Flood.all))
+  expect game.side == :cavil and game.valley.plot(Cell { x: 10, y: 6 }).cover == :grass
+}
+
+test "willows keep a worn neck from being cut" {
+  var game = Game.in_valley(valley_with_a_worn_neck())
+  game.walk_far(:south, 6)
+  game.plant()
+  expect game.days == 91
+  game.walk_far(:south, 4)
+  game.pass_winter(each(Flood.all))
+  expect game.side == :quibble
+}
+
+test "digging and planting need bare, dry soil, and enough days" {
+  var game = looped_game()
+  expect game.dig() fails :solid_rock
+  expect game.plant() fails :solid_rock
+  game.buy(:wool)
+
+  game.walk(:south)
+  game.dig()
+  expect game.plant() fails :ditch_in_the_way
+  game.walk(:south)
+  game.plant()
+  expect game.dig() fails :willow_in_the_way
+  game.walk(:south)
+  game.store(:wool)
+  expect game.dig() fails :goods_in_the_way
+
+  game.walk(:south)
+  game.days = 2
+  expect game.dig() fails :no_days
+  expect game.plant() fails :no_days
+
+  var wading = game_in_midstream()
+  expect wading.dig() fails :in_the_river
+}

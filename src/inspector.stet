@@ -4,6 +4,7 @@ import extra/tui { Style }
 import ./erosion { Bank }
 import ./game { Game }
 import ./grid { Cell }
+import ./valley { Plot }
 
 const rows = 7
 
@@ -30,13 +31,26 @@ fn place_name(current: Game, cell: Cell) -> Text {
 }
 
 fn ground(current: Game, cell: Cell) {
-  soil = current.valley.plot(cell).soil
-  soil_strength = soil.strength else return ui.label("Soil   rock, never wears")
-  ui.label("Soil   {soil.name}, strength {soil_strength}")
+  plot = current.valley.plot(cell)
+  soil_strength = plot.soil.strength else return ui.label("Soil   rock, never wears")
+  ui.label("Soil   {soil_strength}, {plot.soil.name}{digging_note(plot)}")
+  ui.label("Roots  {current.valley.roots_at(cell)}{willow_note(plot)}")
 
   bank = current.valley.bank_at(cell) else return
   ui.label("Bend   {describe_bend(bank)}")
   if bank.strength() is some(strength) { ui.label("Wear   {bank.wear} of {strength}") }
+}
+
+fn digging_note(plot: Plot) -> Text {
+  match plot.cover {
+    :grass => if game.digging_days(plot.soil) is some(days) { " (dig {days}d)" } else { "" }
+    :ditch => " ditch"
+    :willow(_) => ""
+  }
+}
+
+fn willow_note(plot: Plot) -> Text {
+  if plot.cover is :willow(willow) { ", {willow.name} willow" } else { "" }
 }
 
 fn describe_bend(bank: Bank) -> Text {

@@ -4,7 +4,7 @@ import ./erosion { Soil }
 import ./game { Game }
 import ./grid { Cell }
 import ./river { Kingdom }
-import ./valley { Valley }
+import ./valley { Valley, Willow }
 
 pub const columns = grid.width * 2
 
@@ -17,6 +17,8 @@ const peddler_style = Style { color: dark, background: bright, bold: true }
 const town_style = Style { color: bright, background: :rgb(170, 50, 60), bold: true }
 const store_style = Style { color: dark, background: :rgb(250, 210, 70), bold: true }
 const water_style = Style { color: :rgb(150, 205, 250), background: :rgb(30, 100, 185) }
+const ditch_style = Style { color: :rgb(150, 205, 250), background: :rgb(40, 32, 28) }
+const willow_color: Color = :rgb(190, 255, 130)
 const crumbling_color: Color = :rgb(235, 205, 160)
 
 // The ground's color shows its kingdom, and is darker where the soil is firmer.
@@ -49,6 +51,12 @@ table texture(soil: Soil) -> Str {
   :rock => "^^"
 }
 
+table willow_glyph(willow: Willow) -> Str {
+  :sapling => "ψ "
+  :young   => "Ψ "
+  :grown   => "ΨΨ"
+}
+
 pub fn draw(edit frame: Frame, current: Game) {
   for cell in grid.all_cells() {
     tile = tile_at(current, cell)
@@ -79,6 +87,15 @@ fn ground_tile(valley: Valley, cell: Cell) -> Tile {
   kingdom = valley.river.kingdom_at(cell) else return Tile { glyph: "~~", style: water_style }
   soil = valley.plot(cell).soil
   ground = Style { color: texture_color(kingdom), background: ground_color(kingdom, soil) }
+  match valley.plot(cell).cover {
+    :ditch => return Tile { glyph: "══", style: ditch_style }
+    :willow(willow) => return Tile {
+      glyph: willow_glyph(willow),
+      style: Style { ..ground, color: willow_color, bold: true },
+    }
+    :grass => {}
+  }
+
   if valley.bank_at(cell) is some(bank) and bank.gives_way(:usual) {
     return Tile { glyph: "░░", style: Style { ..ground, color: crumbling_color } }
   }

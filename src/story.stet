@@ -3,6 +3,11 @@ import ./erosion { Flood }
 import ./game { Outcome }
 import ./river { Kingdom }
 
+pub const dug =
+  "You dig a ditch. It will fill in spring, and the river will take it if it's a shortcut."
+
+pub const planted = "You plant a willow. Its roots bind this ground and the four cells beside it."
+
 pub fn coins(count: Int) -> Text { count.with_noun("coin", "coins") }
 
 pub fn duty_ahead(kingdom: Kingdom, duty: Int) -> Text {

@@ -29,6 +29,34 @@ test "a neck that's worn through puts the loop in the other kingdom, and leaves 
 
 test "ground that's no longer a bank loses its wear" {
   var valley = looped_valley(:clay)
-  valley.plots[0].wear = 9
-  expect valley.spring(:low).after.plots[0].wear == 0
+  valley.plots[in_the_loop.index()].wear = 9
+  expect valley.spring(:low).after.plot(in_the_loop).wear == 0
+}
+
+test "willows grow, and their roots reach the four cells beside them" {
+  var valley = looped_valley(:clay)
+  valley.plots[in_the_loop.index()].cover = :willow(:sapling)
+  for roots in [4, 6, 8, 8] {
+    expect valley.roots_at(in_the_loop) == roots
+    expect valley.roots_at(Cell { x: 9, y: 10 }) == roots / 2
+    expect valley.roots_at(Cell { x: 9, y: 9 }) == 0
+    valley = valley.spring(:low).after
+  }
+}
+
+test "a willow holds a bank that would have gone, and is lost if the bank goes anyway" {
+  var valley = looped_valley(:loam)
+  valley.plots[outer_bank.index()].wear = 7
+  expect valley.spring(:usual).washes(outer_bank)
+
+  valley.plots[outer_bank.index()].cover = :willow(:sapling)
+  expect not valley.spring(:usual).washes(outer_bank)
+  expect valley.spring(:high).after.plot(outer_bank).cover == :grass
+}
+
+test "a ditch that the river doesn't take fills, and is still there next summer" {
+  var valley = looped_valley(:clay)
+  valley.plots[in_the_loop.index()].cover = :ditch
+  spring = valley.spring(:low)
+  expect spring.washes(in_the_loop) and spring.after.plot(in_the_loop).cover == :ditch
 }

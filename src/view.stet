@@ -51,12 +51,14 @@ fn status(current: Game) -> Text {
 }
 
 fn walking_keys(edit app: App) {
-  ui.label("arrows walk  Enter goods  w winter  q quit", style: hint)
+  ui.label("arrows walk  Enter goods  d dig  p plant  w winter  q quit", style: hint)
   for direction in Direction.all {
     if is_steered(direction) { app.walk(direction) }
   }
 
   if ui.is_pressed(:enter) { app.handle_goods() }
+  if ui.is_pressed(:char('d')) { app.dig() }
+  if ui.is_pressed(:char('p')) { app.plant() }
   if ui.is_pressed(:char('w')) { app.switch_to(:making_camp) }
   if ui.is_pressed(:char('q')) { ui.quit() }
 }

@@ -39,7 +39,7 @@ test "the panel describes the ground that she stands on" {
   expect screen_after("j".repeat(12)).contains("The river")
 
   bank = screen_after("j".repeat(13) + "hh")
-  expect bank.contains("Bank of Cavil") and bank.contains("loam, strength 8")
+  expect bank.contains("Bank of Cavil") and bank.contains("8, loam (dig 7d)")
   expect bank.contains("+3, outside") and bank.contains("0 of 8")
 }
 
@@ -80,4 +80,10 @@ test "before she camps she sees what's at stake, and afterward what happened" {
   told = press(edit app, "wy")
   expect told.contains("Summer 2") and told.contains("9 wool changed country")
   expect told.contains("took 1")
+}
+
+test "ditches and willows show on the map, and in the panel" {
+  expect screen_after("jd").contains("loam ditch") and screen_after("jdj").contains("══")
+  expect screen_after("jp").contains("4, sapling willow") and screen_after("jpj").contains("ψ")
+  expect screen_after("jpj").contains("Roots  2")
 }

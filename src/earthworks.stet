@@ -1,0 +1,58 @@
+// Digging ditches and planting willows, on the cell where she stands.
+part of game
+
+pub const planting_days = 3
+
+// Returns none for soil that can't be dug.
+pub table digging_days(soil: Soil) -> u8? {
+  :sand => 4
+  :loam => 7
+  :clay => 11
+  :rock => none
+}
+
+pub fn Game.dig(edit self) {
+  claim if fails { identical(self, old self) }
+  claim if succeeds { has_worked(old self, self, :ditch) }
+
+  @check_ground()
+  days = digging_days(@valley.plot(@at).soil) else fail Refusal.solid_rock
+  if not @stored_at(@at).is_empty() { fail Refusal.goods_in_the_way }
+  if days > @days { fail Refusal.no_days }
+
+  @days -= days
+  @valley.plots[@at.index()].cover = :ditch
+}
+
+pub fn Game.plant(edit self) {
+  claim if fails { identical(self, old self) }
+  claim if succeeds { has_worked(old self, self, :willow(:sapling)) }
+
+  @check_ground()
+  if @valley.plot(@at).soil == :rock { fail Refusal.solid_rock }
+  if planting_days > @days { fail Refusal.no_days }
+
+  @days -= planting_days
+  @valley.plots[@at.index()].cover = :willow(:sapling)
+}
+
+fn Game.check_ground(self) {
+  if @is_wading() { fail Refusal.in_the_river }
+  match @valley.plot(@at).cover {
+    :grass => {}
+    :ditch => fail Refusal.ditch_in_the_way
+    :willow(_) => fail Refusal.willow_in_the_way
+  }
+}
+
+// Whether she has spent days on putting this cover at her feet, and nothing else has changed.
+spec fn has_worked(before: Game, after: Game, cover: Cover) -> Bool {
+  after.days < before.days
+    and after.valley.plot(before.at) == Plot { ..before.valley.plot(before.at), cover }
+    and (every cell: Cell {
+      cell == before.at or after.valley.plot(cell) == before.valley.plot(cell)
+    })
+    and identical(after.valley.river, before.valley.river)
+    and (after.at, after.side, after.purse, after.pack, after.stores)
+      == (before.at, before.side, before.purse, before.pack, before.stores)
+}
