@@ -1,4 +1,5 @@
 // The state of the interface, and what the player can do to it.
+import ./erosion { Flood }
 import ./game { Game }
 import ./goods { Good, good_count }
 import ./grid { Direction }
@@ -9,6 +10,8 @@ pub type Mode = walking | handling(Good) | making_camp
 pub data App {
   game: Game,
   mode: Mode = :walking,
+  // The flood whose forecast is drawn over the map.
+  forecast: Flood? = none,
   // What came of the last key.
   message: Text = "",
 }
@@ -36,6 +39,10 @@ pub fn App.walk(edit self, direction: Direction) {
   }
 }
 
+pub fn App.next_forecast(edit self) {
+  @forecast = if @forecast is some(flood) { Flood.all.get(Int(flood) + 1) } else { :low }
+}
+
 pub fn App.dig(edit self) {
   @message = story.dug
   @game.dig() catch refusal { @message = refusal.message }
@@ -51,6 +58,7 @@ pub fn App.wait_for_spring(edit self) {
   outcome = @game.outcome(@game.valley.spring(flood))
   @game.pass_winter(flood)
   @mode = :walking
+  @forecast = none
   @message = story.spring_news(flood, outcome)
 }
 

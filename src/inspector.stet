@@ -1,10 +1,10 @@
 // The panel that describes one cell.
 import extra/term_ui as ui
-import extra/tui { Style }
-import ./erosion { Bank }
+import extra/tui { Color, Style }
+import ./erosion { Bank, Flood }
 import ./game { Game }
 import ./grid { Cell }
-import ./valley { Plot }
+import ./valley { Plot, Spring, Valley }
 
 const rows = 7
 
@@ -18,6 +18,29 @@ pub fn show(current: Game, cell: Cell) {
       ui.text("Stored {stored.describe()}", style: Style { color: :cyan })
     }
   })
+}
+
+// What each flood would do to something that's left on this cell.
+pub fn show_fates(valley: Valley, cell: Cell) {
+  ui.label("If the flood is", style: Style { dim: true })
+  for flood in Flood.all {
+    spring = valley.spring(flood)
+    (words, color) = fate_words(valley, cell, spring)
+    ui.label("{flood.name.pad_end(7)}{words}", style: Style { color })
+  }
+}
+
+fn fate_words(valley: Valley, cell: Cell, spring: Spring) -> (Text, Color) {
+  kingdom = spring.fate(cell) else {
+    if spring.after.river.covers(cell) { return ("in the channel", :red) }
+    return (if valley.river.covers(cell) { "floods, then dries" } else { "washed over" }, :red)
+  }
+
+  if valley.river.kingdom_at(cell) == kingdom {
+    ("stays in {kingdom.title}", :usual)
+  } else {
+    ("passes to {kingdom.title}", :magenta)
+  }
 }
 
 fn place_name(current: Game, cell: Cell) -> Text {

@@ -4,12 +4,12 @@ import ./erosion { Soil }
 import ./game { Game }
 import ./grid { Cell }
 import ./river { Kingdom }
-import ./valley { Valley, Willow }
+import ./valley { Spring, Valley, Willow }
 
 pub const columns = grid.width * 2
 
 // How one cell is drawn.
-pub data Tile { glyph: Str, style: Style }
+data Tile { glyph: Str, style: Style }
 
 const bright: Color = :rgb(255, 255, 255)
 const dark: Color = :rgb(0, 0, 0)
@@ -17,6 +17,8 @@ const peddler_style = Style { color: dark, background: bright, bold: true }
 const town_style = Style { color: bright, background: :rgb(170, 50, 60), bold: true }
 const store_style = Style { color: dark, background: :rgb(250, 210, 70), bold: true }
 const water_style = Style { color: :rgb(150, 205, 250), background: :rgb(30, 100, 185) }
+const flooded_style = Style { color: :rgb(170, 195, 210), background: :rgb(84, 118, 136) }
+const changing_style = Style { color: bright, background: :rgb(165, 70, 190), bold: true }
 const ditch_style = Style { color: :rgb(150, 205, 250), background: :rgb(40, 32, 28) }
 const willow_color: Color = :rgb(190, 255, 130)
 const crumbling_color: Color = :rgb(235, 205, 160)
@@ -57,9 +59,10 @@ table willow_glyph(willow: Willow) -> Str {
   :grown   => "ΨΨ"
 }
 
-pub fn draw(edit frame: Frame, current: Game) {
+// With a `forecast`, the map shows what that spring would do.
+pub fn draw(edit frame: Frame, current: Game, forecast: Spring?) {
   for cell in grid.all_cells() {
-    tile = tile_at(current, cell)
+    tile = tile_at(current, cell, forecast)
     frame.put(cell.x * 2, cell.y, tile.glyph, tile.style)
   }
 
@@ -70,17 +73,38 @@ pub fn draw(edit frame: Frame, current: Game) {
   }
 
   // She's drawn last, since she can walk behind a town's name.
-  frame.put(current.at.x * 2, current.at.y, "@ ", peddler_style)
+  glyph = if current.stored_at(current.at).is_empty() { "@ " } else { "@]" }
+  frame.put(current.at.x * 2, current.at.y, glyph, peddler_style)
 }
 
-fn tile_at(current: Game, cell: Cell) -> Tile {
+fn tile_at(current: Game, cell: Cell, forecast: Spring?) -> Tile {
   if Kingdom.all.any(kingdom => cell == game.town(kingdom)) {
     return Tile { glyph: "⌂⌂", style: town_style }
   }
 
-  if not current.stored_at(cell).is_empty() { return Tile { glyph: "[]", style: store_style } }
+  has_store = not current.stored_at(cell).is_empty()
+  if forecast is some(spring) and forecast_tile(current.valley, cell, spring) is some(tile) {
+    if not has_store { return tile }
+    return if spring.washes(cell) {
+      Tile { glyph: "!!", style: town_style }
+    } else {
+      Tile { ..tile, glyph: "[]" }
+    }
+  }
 
-  ground_tile(current.valley, cell)
+  if has_store {
+    Tile { glyph: "[]", style: store_style }
+  } else {
+    ground_tile(current.valley, cell)
+  }
+}
+
+// Returns none for ground that stays dry and in the same kingdom.
+fn forecast_tile(valley: Valley, cell: Cell, spring: Spring) -> Tile? {
+  if spring.after.river.covers(cell) { return Tile { glyph: "~~", style: water_style } }
+  if spring.washes(cell) { return Tile { glyph: "::", style: flooded_style } }
+  if spring.fate(cell) == valley.river.kingdom_at(cell) { return none }
+  Tile { glyph: "$$", style: changing_style }
 }
 
 fn ground_tile(valley: Valley, cell: Cell) -> Tile {

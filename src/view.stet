@@ -27,15 +27,21 @@ fn is_steered(direction: Direction) -> Bool {
 pub fn show(edit app: App) {
   ui.label(status(app.game), style: Style { bold: true })
   ui.row(height: :fixed(grid.height), gap: 1, () => {
-    ui.canvas(width: :fixed(map_view.columns), (edit frame) => map_view.draw(edit frame, app.game))
+    ui.canvas(width: :fixed(map_view.columns), (edit frame) => {
+      map_view.draw(edit frame, app.game, app.forecast.map(flood => app.game.valley.spring(flood)))
+    })
+
     ui.column(width: :fill, () => {
       inspector.show(app.game, app.game.at)
+      ui.spacer()
+      inspector.show_fates(app.game.valley, app.game.at)
       ui.spacer()
       ledger.show_prices(app.game)
     })
   })
 
-  ui.column(height: :fixed(3), () => ui.text(app.message))
+  legend(app.forecast)
+  ui.column(height: :fixed(3), () => ui.text(app.message, style: Style { bold: true }))
 
   match app.mode {
     :walking => walking_keys(edit app)
@@ -50,8 +56,19 @@ fn status(current: Game) -> Text {
   "Let the River Carry It   Summer {current.summer}   {days} left   {coins}   pack {current.pack.total()}/{pack_size}"
 }
 
+fn legend(forecast: Flood?) {
+  flood = forecast else return ui.label(
+    "· sand  - clay  ^ rock  ░ crumbling  ═ ditch  Ψ willow  [] your goods",
+    style: hint,
+  )
+  ui.label(
+    "{flood.name.upper_ascii()} FLOOD   ~~ new channel  :: flooded  $$ changes country  !! goods lost",
+    style: Style { color: :cyan },
+  )
+}
+
 fn walking_keys(edit app: App) {
-  ui.label("arrows walk  Enter goods  d dig  p plant  w winter  q quit", style: hint)
+  ui.label("arrows walk  Enter goods  d dig  p plant  f forecast  w winter  q quit", style: hint)
   for direction in Direction.all {
     if is_steered(direction) { app.walk(direction) }
   }
@@ -59,6 +76,7 @@ fn walking_keys(edit app: App) {
   if ui.is_pressed(:enter) { app.handle_goods() }
   if ui.is_pressed(:char('d')) { app.dig() }
   if ui.is_pressed(:char('p')) { app.plant() }
+  if ui.is_pressed(:char('f')) { app.next_forecast() }
   if ui.is_pressed(:char('w')) { app.switch_to(:making_camp) }
   if ui.is_pressed(:char('q')) { ui.quit() }
 }

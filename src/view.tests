@@ -70,7 +70,7 @@ test "stored goods show on the map, and in the panel" {
 }
 
 test "before she camps she sees what's at stake, and afterward what happened" {
-  var app = App { game: Game.in_valley(valley_with_a_worn_neck(), seed: 1) }
+  var app = worn_app()
   asked = press(edit app, "\rt\rjjjjjj\rh\rjjjjw")
   expect asked.contains("low    10 on the same side")
     and asked.contains("high   9 over the border, 1 lost")
@@ -86,4 +86,39 @@ test "ditches and willows show on the map, and in the panel" {
   expect screen_after("jd").contains("loam ditch") and screen_after("jdj").contains("══")
   expect screen_after("jp").contains("4, sapling willow") and screen_after("jpj").contains("ψ")
   expect screen_after("jpj").contains("Roots  2")
+}
+
+fn worn_app() -> App {
+  App { game: Game.in_valley(valley_with_a_worn_neck(), seed: 1) }
+}
+
+// The two columns of the screen that show this cell.
+fn glyph_at(screen: Str, x: Int, y: Int) -> Text {
+  screen.lines()[y + 1]
+    .pad_end(map_view.columns)
+    .char_list()[2 * x..2 * x + 2]
+    .map(char => "{char}")
+    .join("")
+}
+
+test "the panel says what each flood would do to her cell" {
+  var app = worn_app()
+  neck = press(edit app, "jjjjjj")
+  expect neck.contains("low    stays in Quibble") and neck.contains("usual  in the channel")
+  expect press(edit app, "jjjj").contains("high   passes to Cavil")
+}
+
+test "f draws each flood's forecast in turn, and then puts it away" {
+  var app = worn_app()
+  plain = press(edit app, "\rt\rjjjjjj\rh\rjjjj\rh\rj")
+  low = press(edit app, "f")
+  expect low.contains("LOW FLOOD") and glyph_at(low, 9, 10) == "- " and glyph_at(low, 10, 6) == "[]"
+
+  usual = press(edit app, "f")
+  expect glyph_at(usual, 9, 10) == "$$" and glyph_at(usual, 10, 10) == "[]"
+  expect glyph_at(usual, 10, 6) == "!!"
+    and glyph_at(usual, 11, 6) == "~~"
+    and glyph_at(usual, 10, 12) == "::"
+  expect press(edit app, "f").contains("HIGH FLOOD")
+  expect press(edit app, "f") == plain
 }
