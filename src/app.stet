@@ -1,14 +1,22 @@
 // The state of the interface, and what the player can do to it.
 import ./erosion { Flood }
-import ./game { Game }
+import ./game { Game, Refusal }
 import ./goods { Good, good_count }
-import ./grid { Direction }
+import ./grid { Cell, Direction }
 import ./story
+import ./valley { Cover, Valley }
 
-pub type Mode = walking | handling(Good) | making_camp
+// Looking over the map, which takes no time. `sketch` is a copy of the valley, in which the player
+// can try out ditches and willows.
+pub data Survey { cursor: Cell, sketch: Valley }
+
+pub type Mode = walking | surveying(Survey) | handling(Good) | making_camp
 
 pub data App {
   game: Game,
+  // The game before each of this summer's moves. A spring can't be undone, or the player would know
+  // the height of its flood.
+  earlier: List<Game> = [],
   mode: Mode = :walking,
   // The flood whose forecast is drawn over the map.
   forecast: Flood? = none,
@@ -23,19 +31,63 @@ pub fn App.switch_to(edit self, mode: Mode) {
   @message.clear()
 }
 
-pub fn App.walk(edit self, direction: Direction) {
-  (side, duty) = (@game.side, @game.market.duty_on(@game.pack))
-  @game.walk(direction) catch refusal {
+pub fn App.shown_valley(self) -> read Valley {
+  if @mode is :surveying(survey) { survey.sketch } else { @game.valley }
+}
+
+pub fn App.inspected_cell(self) -> Cell {
+  if @mode is :surveying(survey) { survey.cursor } else { @game.at }
+}
+
+pub fn App.start_survey(edit self) {
+  @mode = :surveying(Survey { cursor: @game.at, sketch: @game.valley })
+  @message = story.surveying
+}
+
+pub fn Survey.move_cursor(edit self, direction: Direction) {
+  @cursor = @cursor.toward(direction) else return
+}
+
+// Sketches a cover where she could really put one, or rubs out one that was sketched.
+pub fn Survey.toggle(edit self, cover: Cover, real: Valley) {
+  plot = real.plot(@cursor)
+  if real.river.covers(@cursor) or plot.soil == :rock or plot.cover != :grass { return }
+
+  edit sketched = @sketch.plots[@cursor.index()].cover
+  sketched = if sketched == cover { :grass } else { cover }
+}
+
+// Makes a move that can be undone, and returns true. If it's refused, this says why.
+fn App.attempt(edit self, move: fn(edit Game) fails Refusal) -> Bool {
+  var next = copy @game
+  move(edit next) catch refusal {
     @message = refusal.message
+    return false
+  }
+
+  @earlier.push(replace(edit @game, next))
+  @message.clear()
+  true
+}
+
+pub fn App.undo(edit self) {
+  previous = @earlier.pop() else {
+    @message = story.nothing_to_undo
     return
   }
 
-  @message = if @game.side != side {
-    story.crossing(@game.side, duty)
+  @game = previous
+  @message.clear()
+}
+
+pub fn App.walk(edit self, direction: Direction) {
+  (side, duty) = (@game.side, @game.market.duty_on(@game.pack))
+  if not @attempt((edit next) => next.walk(direction)) { return }
+
+  if @game.side != side {
+    @message = story.crossing(@game.side, duty)
   } else if @game.is_wading() and duty > 0 {
-    story.duty_ahead(side.other(), duty)
-  } else {
-    ""
+    @message = story.duty_ahead(side.other(), duty)
   }
 }
 
@@ -44,19 +96,18 @@ pub fn App.next_forecast(edit self) {
 }
 
 pub fn App.dig(edit self) {
-  @message = story.dug
-  @game.dig() catch refusal { @message = refusal.message }
+  if @attempt((edit next) => next.dig()) { @message = story.dug }
 }
 
 pub fn App.plant(edit self) {
-  @message = story.planted
-  @game.plant() catch refusal { @message = refusal.message }
+  if @attempt((edit next) => next.plant()) { @message = story.planted }
 }
 
 pub fn App.wait_for_spring(edit self) {
   flood = @game.coming_flood()
   outcome = @game.outcome(@game.valley.spring(flood))
   @game.pass_winter(flood)
+  @earlier.clear()
   @mode = :walking
   @forecast = none
   @message = story.spring_news(flood, outcome)
@@ -64,7 +115,7 @@ pub fn App.wait_for_spring(edit self) {
 
 pub fn App.handle_goods(edit self) {
   if @game.is_wading() {
-    @message = game.Refusal.in_the_river.message
+    @message = Refusal.in_the_river.message
     return
   }
 
@@ -84,13 +135,12 @@ pub type Way = into_pack | out_of_pack
 
 // Moves up to `crates` crates. It's only a refusal if not even one can be moved.
 pub fn App.move_crates(edit self, good: Good, way: Way, crates: Int) {
-  @message.clear()
-  for moved in 0..crates {
-    move_crate(edit @game, good, way) catch refusal {
-      if moved == 0 { @message = refusal.message }
-      return
+  _ = @attempt((edit next) => {
+    move_crate(edit next, good, way)
+    for _ in 1..crates {
+      move_crate(edit next, good, way) catch _ { break }
     }
-  }
+  })
 }
 
 fn move_crate(edit current: Game, good: Good, way: Way) {

@@ -2,18 +2,18 @@
 import extra/term_ui as ui
 import extra/tui { Color, Style }
 import ./erosion { Bank, Flood }
-import ./game { Game }
+import ./game
+import ./goods { Load }
 import ./grid { Cell }
 import ./valley { Plot, Spring, Valley }
 
 const rows = 7
 
-pub fn show(current: Game, cell: Cell) {
+pub fn show(valley: Valley, cell: Cell, stored: Load) {
   ui.column(height: :fixed(rows), () => {
-    ui.label(place_name(current, cell), style: Style { bold: true })
-    if not current.valley.river.covers(cell) { ground(current, cell) }
+    ui.label(place_name(valley, cell), style: Style { bold: true })
+    if not valley.river.covers(cell) { ground(valley, cell) }
 
-    stored = current.stored_at(cell)
     if not stored.is_empty() {
       ui.text("Stored {stored.describe()}", style: Style { color: :cyan })
     }
@@ -43,23 +43,19 @@ fn fate_words(valley: Valley, cell: Cell, spring: Spring) -> (Text, Color) {
   }
 }
 
-fn place_name(current: Game, cell: Cell) -> Text {
-  kingdom = current.valley.river.kingdom_at(cell) else return "The river: the border"
+fn place_name(valley: Valley, cell: Cell) -> Text {
+  kingdom = valley.river.kingdom_at(cell) else return "The river: the border"
   if cell == game.town(kingdom) { return "{kingdom.title} market" }
-  if current.valley.bank_at(cell) is none {
-    "Inland {kingdom.title}"
-  } else {
-    "Bank of {kingdom.title}"
-  }
+  if valley.bank_at(cell) is none { "Inland {kingdom.title}" } else { "Bank of {kingdom.title}" }
 }
 
-fn ground(current: Game, cell: Cell) {
-  plot = current.valley.plot(cell)
+fn ground(valley: Valley, cell: Cell) {
+  plot = valley.plot(cell)
   soil_strength = plot.soil.strength else return ui.label("Soil   rock, never wears")
   ui.label("Soil   {soil_strength}, {plot.soil.name}{digging_note(plot)}")
-  ui.label("Roots  {current.valley.roots_at(cell)}{willow_note(plot)}")
+  ui.label("Roots  {valley.roots_at(cell)}{willow_note(plot)}")
 
-  bank = current.valley.bank_at(cell) else return
+  bank = valley.bank_at(cell) else return
   ui.label("Bend   {describe_bend(bank)}")
   if bank.strength() is some(strength) { ui.label("Wear   {bank.wear} of {strength}") }
 }

@@ -14,6 +14,7 @@ data Tile { glyph: Str, style: Style }
 const bright: Color = :rgb(255, 255, 255)
 const dark: Color = :rgb(0, 0, 0)
 const peddler_style = Style { color: dark, background: bright, bold: true }
+const cursor_style = Style { color: dark, background: :rgb(90, 240, 240), bold: true }
 const town_style = Style { color: bright, background: :rgb(170, 50, 60), bold: true }
 const store_style = Style { color: dark, background: :rgb(250, 210, 70), bold: true }
 const water_style = Style { color: :rgb(150, 205, 250), background: :rgb(30, 100, 185) }
@@ -59,10 +60,11 @@ table willow_glyph(willow: Willow) -> Str {
   :grown   => "ΨΨ"
 }
 
-// With a `forecast`, the map shows what that spring would do.
-pub fn draw(edit frame: Frame, current: Game, forecast: Spring?) {
+// The ground is drawn from `valley`, which may be a sketch. With a `forecast`, the map shows what
+// that spring would do.
+pub fn draw(edit frame: Frame, current: Game, valley: Valley, forecast: Spring?, cursor: Cell?) {
   for cell in grid.all_cells() {
-    tile = tile_at(current, cell, forecast)
+    tile = tile_at(current, valley, cell, forecast)
     frame.put(cell.x * 2, cell.y, tile.glyph, tile.style)
   }
 
@@ -75,15 +77,16 @@ pub fn draw(edit frame: Frame, current: Game, forecast: Spring?) {
   // She's drawn last, since she can walk behind a town's name.
   glyph = if current.stored_at(current.at).is_empty() { "@ " } else { "@]" }
   frame.put(current.at.x * 2, current.at.y, glyph, peddler_style)
+  if cursor is some(cell) { frame.put(cell.x * 2, cell.y, "><", cursor_style) }
 }
 
-fn tile_at(current: Game, cell: Cell, forecast: Spring?) -> Tile {
+fn tile_at(current: Game, valley: Valley, cell: Cell, forecast: Spring?) -> Tile {
   if Kingdom.all.any(kingdom => cell == game.town(kingdom)) {
     return Tile { glyph: "⌂⌂", style: town_style }
   }
 
   has_store = not current.stored_at(cell).is_empty()
-  if forecast is some(spring) and forecast_tile(current.valley, cell, spring) is some(tile) {
+  if forecast is some(spring) and forecast_tile(valley, cell, spring) is some(tile) {
     if not has_store { return tile }
     return if spring.washes(cell) {
       Tile { glyph: "!!", style: town_style }
@@ -92,11 +95,7 @@ fn tile_at(current: Game, cell: Cell, forecast: Spring?) -> Tile {
     }
   }
 
-  if has_store {
-    Tile { glyph: "[]", style: store_style }
-  } else {
-    ground_tile(current.valley, cell)
-  }
+  if has_store { Tile { glyph: "[]", style: store_style } } else { ground_tile(valley, cell) }
 }
 
 // Returns none for ground that stays dry and in the same kingdom.

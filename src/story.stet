@@ -8,6 +8,10 @@ pub const dug =
 
 pub const planted = "You plant a willow. Its roots bind this ground and the four cells beside it."
 
+pub const surveying = "Looking takes no time. Sketch ditches and willows to see what they would do."
+
+pub const nothing_to_undo = "There's nothing to undo this summer."
+
 pub fn coins(count: Int) -> Text { count.with_noun("coin", "coins") }
 
 pub fn duty_ahead(kingdom: Kingdom, duty: Int) -> Text {

@@ -26,28 +26,36 @@ fn is_steered(direction: Direction) -> Bool {
 
 pub fn show(edit app: App) {
   ui.label(status(app.game), style: Style { bold: true })
-  ui.row(height: :fixed(grid.height), gap: 1, () => {
-    ui.canvas(width: :fixed(map_view.columns), (edit frame) => {
-      map_view.draw(edit frame, app.game, app.forecast.map(flood => app.game.valley.spring(flood)))
-    })
-
-    ui.column(width: :fill, () => {
-      inspector.show(app.game, app.game.at)
-      ui.spacer()
-      inspector.show_fates(app.game.valley, app.game.at)
-      ui.spacer()
-      ledger.show_prices(app.game)
-    })
-  })
-
+  map_and_panels(app)
   legend(app.forecast)
   ui.column(height: :fixed(3), () => ui.text(app.message, style: Style { bold: true }))
 
   match app.mode {
     :walking => walking_keys(edit app)
+    :surveying(_) => survey_keys(edit app)
     :handling(good) => goods_dialog(edit app, good)
     :making_camp => camp_dialog(edit app)
   }
+}
+
+fn map_and_panels(app: App) {
+  valley = app.shown_valley()
+  cell = app.inspected_cell()
+  ui.row(height: :fixed(grid.height), gap: 1, () => {
+    ui.canvas(width: :fixed(map_view.columns), (edit frame) => {
+      forecast = app.forecast.map(flood => valley.spring(flood))
+      cursor = if app.mode is :surveying(_) { cell } else { none }
+      map_view.draw(edit frame, app.game, valley, forecast, cursor)
+    })
+
+    ui.column(width: :fill, () => {
+      inspector.show(valley, cell, app.game.stored_at(cell))
+      ui.spacer()
+      inspector.show_fates(valley, cell)
+      ui.spacer()
+      ledger.show_prices(app.game)
+    })
+  })
 }
 
 fn status(current: Game) -> Text {
@@ -68,7 +76,10 @@ fn legend(forecast: Flood?) {
 }
 
 fn walking_keys(edit app: App) {
-  ui.label("arrows walk  Enter goods  d dig  p plant  f forecast  w winter  q quit", style: hint)
+  ui.label(
+    "←↑↓→ walk  Enter goods  d dig  p plant  x look  f forecast  u undo  w winter",
+    style: hint,
+  )
   for direction in Direction.all {
     if is_steered(direction) { app.walk(direction) }
   }
@@ -77,8 +88,28 @@ fn walking_keys(edit app: App) {
   if ui.is_pressed(:char('d')) { app.dig() }
   if ui.is_pressed(:char('p')) { app.plant() }
   if ui.is_pressed(:char('f')) { app.next_forecast() }
+  if ui.is_pressed(:char('x')) { app.start_survey() }
+  if ui.is_pressed(:char('u')) { app.undo() }
   if ui.is_pressed(:char('w')) { app.switch_to(:making_camp) }
   if ui.is_pressed(:char('q')) { ui.quit() }
+}
+
+fn survey_keys(edit app: App) {
+  ui.label(
+    "arrows look  d sketch a ditch  p sketch a willow  f forecast  x back to walking",
+    style: hint,
+  )
+  if edit app.mode is :surveying(survey) {
+    for direction in Direction.all {
+      if is_steered(direction) { survey.move_cursor(direction) }
+    }
+
+    if ui.is_pressed(:char('d')) { survey.toggle(:ditch, app.game.valley) }
+    if ui.is_pressed(:char('p')) { survey.toggle(:willow(:sapling), app.game.valley) }
+  }
+
+  if ui.is_pressed(:char('f')) { app.next_forecast() }
+  if ui.is_pressed(:char('x')) or ui.is_pressed(:escape) { app.switch_to(:walking) }
 }
 
 fn goods_dialog(edit app: App, good: Good) {

@@ -122,3 +122,35 @@ test "f draws each flood's forecast in turn, and then puts it away" {
   expect press(edit app, "f").contains("HIGH FLOOD")
   expect press(edit app, "f") == plain
 }
+
+test "she can look at any cell without spending a day" {
+  far = screen_after("x" + "j".repeat(13) + "hh")
+  expect far.contains("Bank of Cavil")
+    and far.contains("100 days left")
+    and glyph_at(far, 8, 13) == "><"
+  expect glyph_at(screen_after("xkkk"), 10, 0) == "><"
+}
+
+test "a sketched ditch changes the forecast, and is gone when she walks on" {
+  sketched = "x" + "jjjjjjdld" + "jjjj"
+  expect screen_after(sketched).contains("low    passes to Cavil")
+  expect screen_after(sketched + "kkkkdjjjj").contains("low    stays in Quibble")
+  expect screen_after(sketched + "x") == screen_after("")
+}
+
+test "a sketch can't go on rock, or replace what's really there" {
+  expect glyph_at(screen_after("xhdj"), 9, 0) == "^^"
+  expect screen_after("jpxd").contains("sapling willow")
+  expect screen_after("jxp").contains("sapling willow")
+}
+
+test "u takes back one move at a time, and skips what was refused" {
+  expect screen_after("jdu") == screen_after("j")
+  expect screen_after("\rtt\rkjpdjduuuuu") == screen_after("")
+  expect screen_after("u").contains("nothing to undo")
+}
+
+test "a spring can't be undone" {
+  expect screen_after("jwyu").contains("nothing to undo")
+    and screen_after("jwyu").contains("Summer 2")
+}
