@@ -7,7 +7,7 @@ import ./erosion { Flood, Soil }
 import ./goods { Good, Load }
 import ./grid { Cell, Direction, cell_count, height }
 import ./landscape
-import ./market { Market }
+import ./market { Decree, Market }
 import ./river { Kingdom }
 import ./valley { Cover, Plot, Spring, Valley }
 

@@ -230,3 +230,11 @@ test "digging and planting need bare, dry soil, and enough days" {
   var wading = game_in_midstream()
   expect wading.dig() fails :in_the_river
 }
+
+test "the decree that was proclaimed sets next summer's prices, and the stalls are restocked" {
+  var game = Game { ..looped_game(), seed: u32(each(0..6)) }
+  game.buy(:amber)
+  decree = game.coming_decree()
+  game.pass_winter(:low)
+  expect game.market == Market.under(decree) and game.market.for_sale.count(:amber) == 12
+}

@@ -1,5 +1,6 @@
 // One summer's prices, and the crates that are left for sale.
 import arrays
+import random { Rng }
 import ./goods { Good, Load, good_count }
 import ./river { Kingdom }
 
@@ -18,6 +19,23 @@ table crates_made(good: Good) -> Size {
   :amber or :silk => 12
 }
 
+// Each summer, the kingdom that imports one good makes a fuss about it.
+pub type Fuss = craze | crackdown | glut
+pub data Decree { fuss: Fuss, good: Good }
+
+pub fn Decree.draw(edit rng: Rng) -> Decree {
+  Decree { fuss: Fuss.all[rng.below(Fuss.all.size)], good: Good.all[rng.below(good_count)] }
+}
+
+fn Prices.under(self, fuss: Fuss) -> Prices {
+  match fuss {
+    // The duty rises with the price, so a craze mostly rewards those who don't pay it.
+    :craze => Prices { ..self, abroad: @abroad + @abroad / 2, duty: @duty + @abroad / 3 }
+    :crackdown => Prices { ..self, duty: @duty * 2 }
+    :glut => Prices { ..self, abroad: @abroad - @abroad / 3 }
+  }
+}
+
 pub data Market { prices: [Prices; good_count], for_sale: Load }
 
 pub fn Market.usual() -> Market {
@@ -25,6 +43,12 @@ pub fn Market.usual() -> Market {
     prices: arrays.filled_by(index => usual_prices(Good.all[index])),
     for_sale: Load { crates: arrays.filled_by(index => crates_made(Good.all[index])) },
   }
+}
+
+pub fn Market.under(decree: Decree) -> Market {
+  var market = Market.usual()
+  market.prices[Int(decree.good)] = usual_prices(decree.good).under(decree.fuss)
+  market
 }
 
 pub fn Market.prices_of(self, good: Good) -> Prices { @prices[Int(good)] }
@@ -45,4 +69,18 @@ pub fn Market.duty_on(self, load: Load) -> Int {
   claim if load.is_empty() { result == 0 }
 
   Good.all.sum(good => load.count(good) * @prices_of(good).duty)
+}
+
+test "a decree changes the prices of its own good, and of no other" {
+  markets = Fuss.all.map(fuss => Market.under(Decree { fuss, good: :silk }))
+  expect markets.map(market => market.prices_of(:silk).abroad) == [54, 36, 24]
+  expect markets.map(market => market.prices_of(:silk).duty) == [32, 40, 20]
+  expect markets.all(market => market.prices[..3] == Market.usual().prices[..3])
+}
+
+test "under any decree, the river pays better than carrying, and never makes a loss" {
+  good = each(Good.all)
+  prices = Market.under(Decree { fuss: each(Fuss.all), good }).prices_of(good)
+  profit = Int(prices.abroad) - prices.home
+  expect profit > 0 and profit - prices.duty <= profit / 4
 }

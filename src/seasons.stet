@@ -1,11 +1,17 @@
 // Waiting for spring, and what the flood does to whatever stays still.
 part of game
 
-// The seed fixes the height of each flood, so nothing that the player does can change it.
-pub fn Game.coming_flood(self) -> Flood {
+// The seed fixes each flood and each decree, so nothing that the player does can change them.
+fn Game.next_year(self) -> (Flood, Decree) {
   var rng = random.stream(@seed, @summer)
-  landscape.draw_flood(edit rng)
+  flood = landscape.draw_flood(edit rng)
+  (flood, Decree.draw(edit rng))
 }
+
+pub fn Game.coming_flood(self) -> Flood { @next_year().0 }
+
+// A decree is proclaimed a summer ahead, which is in time to leave goods for the river.
+pub fn Game.coming_decree(self) -> Decree { @next_year().1 }
 
 // She camps where she is, and the next summer begins. If the water takes her camp, she loses her
 // pack and swims for the town of the kingdom that she was in.
@@ -41,9 +47,9 @@ pub fn Game.pass_winter(edit self, flood: Flood) {
   }
 
   @valley = spring.after
+  @market = Market.under(@coming_decree())
   @summer += 1
   @days = summer_days
-  @market = Market.usual()
 }
 
 // What a spring does to her crates, both on the ground and in her pack.

@@ -1,6 +1,7 @@
 // The sentences that tell the player what has happened.
 import ./erosion { Flood }
 import ./game { Outcome }
+import ./market { Decree }
 import ./river { Kingdom }
 
 pub const dug =
@@ -51,4 +52,13 @@ pub fn prospect(outcome: Outcome) -> Text {
   if not outcome.lost.is_empty() { parts.push("{outcome.lost.total()} lost") }
   if outcome.must_swim { parts.push("you swim") }
   if parts.is_empty() { "no crates at stake" } else { parts.join(", ") }
+}
+
+pub fn proclamation(decree: Decree) -> Text {
+  (kingdom, good) = (decree.good.maker.other().title, decree.good.name)
+  match decree.fuss {
+    :craze => "Next summer, {kingdom}'s court must be seen with {good}: its price rises by half."
+    :crackdown => "Next summer, {kingdom} finds {good} impertinent: its duty doubles."
+    :glut => "Next summer, {kingdom} finds {good} rather last year: its price falls a third."
+  }
 }

@@ -28,7 +28,8 @@ pub fn show(edit app: App) {
   ui.label(status(app.game), style: Style { bold: true })
   map_and_panels(app)
   legend(app.forecast)
-  ui.column(height: :fixed(3), () => ui.text(app.message, style: Style { bold: true }))
+  ui.label(story.proclamation(app.game.coming_decree()), style: Style { italic: true })
+  ui.column(height: :fixed(2), () => ui.text(app.message, style: Style { bold: true }))
 
   match app.mode {
     :walking => walking_keys(edit app)

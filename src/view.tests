@@ -1,5 +1,6 @@
 // A Session runs the view with no terminal.
 import ./fixtures { looped_valley, valley_with_a_worn_neck }
+import ./market { Decree, Fuss }
 
 // The peddler starts at (10, 0), due north of the loop's neck.
 fn looped_app() -> App { App { game: Game.in_valley(looped_valley(:loam)) } }
@@ -153,4 +154,9 @@ test "u takes back one move at a time, and skips what was refused" {
 test "a spring can't be undone" {
   expect screen_after("jwyu").contains("nothing to undo")
     and screen_after("jwyu").contains("Summer 2")
+}
+
+test "the whole of next summer's decree is on the screen" {
+  expect screen_after("").contains(story.proclamation(looped_app().game.coming_decree()))
+  expect story.proclamation(Decree { fuss: each(Fuss.all), good: each(Good.all) }).size <= 80
 }
