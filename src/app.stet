@@ -10,7 +10,14 @@ import ./valley { Cover, Valley }
 // can try out ditches and willows.
 pub data Survey { cursor: Cell, sketch: Valley }
 
-pub type Mode = walking | surveying(Survey) | handling(Good) | making_camp
+pub type Mode =
+  | walking
+  | surveying(Survey)
+  | handling(Good)
+  | making_camp
+  | retiring
+  | retired
+  | quitting
 
 pub data App {
   game: Game,
@@ -101,6 +108,10 @@ pub fn App.dig(edit self) {
 
 pub fn App.plant(edit self) {
   if @attempt((edit next) => next.plant()) { @message = story.planted }
+}
+
+pub fn App.end_summer(edit self) {
+  @switch_to(if @game.is_last_summer() { :retiring } else { :making_camp })
 }
 
 pub fn App.wait_for_spring(edit self) {

@@ -11,11 +11,14 @@ import ./market { Decree, Market }
 import ./river { Kingdom }
 import ./valley { Cover, Plot, Spring, Valley }
 
+pub const last_summer = 10
 pub const summer_days = 100
 pub const walking_days = 1
 pub const wading_days = 3
 pub const starting_coins = 30
 pub const pack_size = 10
+
+pub type Summer = Int where 1 <= it <= last_summer
 
 // Each kingdom's town stands on the rock at its edge of the map, where the river never comes.
 pub table town(kingdom: Kingdom) -> Cell {
@@ -43,7 +46,7 @@ pub table Refusal   | message: Str {
 
 pub type Game {
   pub readonly seed: u32,
-  pub readonly summer: Size = 1,
+  pub readonly summer: Summer = 1,
   pub readonly valley: Valley,
   pub readonly at: Cell,
   // The kingdom that she's in, or the one that she left if she's wading.

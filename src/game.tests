@@ -178,7 +178,7 @@ test "wintering in midstream isn't a way to dodge the duty" {
 }
 
 test "about half of all floods are usual, and a quarter are high" {
-  floods = List.filled_by(1000, summer => Game { ..looped_game(), summer }.coming_flood())
+  floods = List.filled_by(1000, seed => Game { ..looped_game(), seed: u32(seed) }.coming_flood())
   expect 450 < floods.count(flood => flood == :usual) < 550
   expect 200 < floods.count(flood => flood == :high) < 300
 }

@@ -13,9 +13,13 @@ pub fn Game.coming_flood(self) -> Flood { @next_year().0 }
 // A decree is proclaimed a summer ahead, which is in time to leave goods for the river.
 pub fn Game.coming_decree(self) -> Decree { @next_year().1 }
 
+pub fn Game.is_last_summer(self) -> Bool { @summer == last_summer }
+
 // She camps where she is, and the next summer begins. If the water takes her camp, she loses her
 // pack and swims for the town of the kingdom that she was in.
 pub fn Game.pass_winter(edit self, flood: Flood) {
+  require not @is_last_summer()
+
   spec foreseen = (old @valley).spring(flood)
   claim identical(@valley, foreseen.after)
   claim @purse == old @purse

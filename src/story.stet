@@ -11,6 +11,7 @@ pub const planted = "You plant a willow. Its roots bind this ground and the four
 
 pub const surveying = "Looking takes no time. Sketch ditches and willows to see what they would do."
 
+pub const last_call = "This is your last summer. Only coins count, so sell all that you can."
 pub const nothing_to_undo = "There's nothing to undo this summer."
 
 pub fn coins(count: Int) -> Text { count.with_noun("coin", "coins") }
@@ -61,4 +62,12 @@ pub fn proclamation(decree: Decree) -> Text {
     :crackdown => "Next summer, {kingdom} finds {good} impertinent: its duty doubles."
     :glut => "Next summer, {kingdom} finds {good} rather last year: its price falls a third."
   }
+}
+
+pub table retirement(purse: Size) -> Str {
+  0..=99      => "You retire to a ditch of your own digging."
+  100..=499   => "You retire to a rented room, and the customs men send a card."
+  500..=1199  => "You retire to a cottage, well back from the bank."
+  1200..=1999 => "You retire to a manor, and let the river decide where it's taxed."
+  else        => "Both kingdoms borrow from you, and neither dares to search your pack."
 }

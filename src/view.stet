@@ -1,4 +1,6 @@
 // What the screen shows, and what each key does.
+part dialogs
+
 import extra/term_ui as ui
 import extra/tui { Key, Style }
 import ./app { App }
@@ -28,7 +30,7 @@ pub fn show(edit app: App) {
   ui.label(status(app.game), style: Style { bold: true })
   map_and_panels(app)
   legend(app.forecast)
-  ui.label(story.proclamation(app.game.coming_decree()), style: Style { italic: true })
+  ui.label(news(app.game), style: Style { italic: true })
   ui.column(height: :fixed(2), () => ui.text(app.message, style: Style { bold: true }))
 
   match app.mode {
@@ -36,6 +38,9 @@ pub fn show(edit app: App) {
     :surveying(_) => survey_keys(edit app)
     :handling(good) => goods_dialog(edit app, good)
     :making_camp => camp_dialog(edit app)
+    :retiring => retire_dialog(edit app)
+    :retired => ending_dialog(edit app)
+    :quitting => quit_dialog(edit app)
   }
 }
 
@@ -62,7 +67,15 @@ fn map_and_panels(app: App) {
 fn status(current: Game) -> Text {
   days = current.days.with_noun("day", "days")
   coins = story.coins(current.purse)
-  "Let the River Carry It   Summer {current.summer}   {days} left   {coins}   pack {current.pack.total()}/{pack_size}"
+  "Let the River Carry It   Summer {current.summer}/{game.last_summer}   {days} left   {coins}   pack {current.pack.total()}/{pack_size}"
+}
+
+fn news(current: Game) -> Text {
+  if current.is_last_summer() {
+    story.last_call
+  } else {
+    story.proclamation(current.coming_decree())
+  }
 }
 
 fn legend(forecast: Flood?) {
@@ -91,8 +104,8 @@ fn walking_keys(edit app: App) {
   if ui.is_pressed(:char('f')) { app.next_forecast() }
   if ui.is_pressed(:char('x')) { app.start_survey() }
   if ui.is_pressed(:char('u')) { app.undo() }
-  if ui.is_pressed(:char('w')) { app.switch_to(:making_camp) }
-  if ui.is_pressed(:char('q')) { ui.quit() }
+  if ui.is_pressed(:char('w')) { app.end_summer() }
+  if ui.is_pressed(:char('q')) { app.switch_to(:quitting) }
 }
 
 fn survey_keys(edit app: App) {
@@ -111,51 +124,4 @@ fn survey_keys(edit app: App) {
 
   if ui.is_pressed(:char('f')) { app.next_forecast() }
   if ui.is_pressed(:char('x')) or ui.is_pressed(:escape) { app.switch_to(:walking) }
-}
-
-fn goods_dialog(edit app: App, good: Good) {
-  title = if app.game.is_in_town() { "{app.game.side.title} market" } else { "Store goods here" }
-  ui.dialog("goods", title, width: :fixed(42), gap: 1, () => {
-    if app.game.is_in_town() {
-      ui.column(() => ledger.show_stall(app.game, good))
-      ui.text(
-        "→ buy one    t buy all    ↑↓ choose\n← sell one   s sell all   Enter done",
-        style: hint,
-      )
-    } else {
-      ui.column(() => ledger.show_store(app.game, good))
-      ui.text(
-        "→ take one   t take all   ↑↓ choose\n← store one  s store all  Enter done",
-        style: hint,
-      )
-    }
-
-    if is_steered(:north) { app.select_next(good, -1) }
-    if is_steered(:south) { app.select_next(good, 1) }
-    if is_steered(:east) { app.move_crates(good, :into_pack, 1) }
-    if is_steered(:west) { app.move_crates(good, :out_of_pack, 1) }
-    if ui.is_pressed(:char('t')) { app.move_crates(good, :into_pack, pack_size) }
-    if ui.is_pressed(:char('s')) { app.move_crates(good, :out_of_pack, pack_size) }
-    if ui.is_pressed(:enter) or ui.is_pressed(:escape) { app.switch_to(:walking) }
-  })
-}
-
-fn camp_dialog(edit app: App) {
-  ui.dialog("camp", "Camp here until spring?", width: :fixed(70), gap: 1, () => {
-    ui.column(() => {
-      ui.label("Your crates, if the flood is")
-      for flood in Flood.all {
-        outcome = app.game.outcome(app.game.valley.spring(flood))
-        is_bad = outcome.must_swim or not outcome.lost.is_empty()
-        ui.label("  {flood.name.pad_end(7)}{story.prospect(outcome)}", style: Style {
-          color: if is_bad { :red } else { :usual },
-        })
-      }
-    })
-
-    ui.label("y wait for spring   n not yet", style: hint)
-
-    if ui.is_pressed(:char('y')) { app.wait_for_spring() }
-    if ui.is_pressed(:char('n')) or ui.is_pressed(:escape) { app.switch_to(:walking) }
-  })
 }

@@ -160,3 +160,19 @@ test "the whole of next summer's decree is on the screen" {
   expect screen_after("").contains(story.proclamation(looped_app().game.coming_decree()))
   expect story.proclamation(Decree { fuss: each(Fuss.all), good: each(Good.all) }).size <= 80
 }
+
+test "after ten summers she retires, and can start again" {
+  var app = worn_app()
+  expect press(edit app, "wy".repeat(9)).contains("your last summer")
+  expect press(edit app, "w").contains("Retire now?")
+  expect press(edit app, "n").contains("Summer 10/10")
+  expect press(edit app, "wy").contains("You made 30 coins")
+
+  again = each(true, false)
+  expect press(edit app, if again { "r" } else { "v" }).contains("Summer 1/10")
+  expect app.game.seed == if again { 1 } else { 2 }
+}
+
+test "q asks first, since the game isn't saved" {
+  expect screen_after("q").contains("won't be saved") and screen_after("qn") == screen_after("")
+}
