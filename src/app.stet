@@ -2,7 +2,7 @@
 import ./erosion { Flood }
 import ./game { Game, Refusal }
 import ./goods { Good, good_count }
-import ./grid { Cell, Direction }
+import ./grid { Cell, Column, Direction }
 import ./story
 import ./valley { Cover, Valley }
 
@@ -15,6 +15,7 @@ pub type Mode =
   | surveying(Survey)
   | handling(Good)
   | making_camp
+  | flooding(Column)  // The flood has reached this column.
   | retiring
   | retired
   | quitting
@@ -25,7 +26,7 @@ pub data App {
   // the height of its flood.
   earlier: List<Game> = [],
   mode: Mode = :walking,
-  // The flood whose forecast is drawn over the map.
+  // The flood that's drawn over the map.
   forecast: Flood? = none,
   // What came of the last key.
   message: Text = "",
@@ -114,7 +115,17 @@ pub fn App.end_summer(edit self) {
   @switch_to(if @game.is_last_summer() { :retiring } else { :making_camp })
 }
 
-pub fn App.wait_for_spring(edit self) {
+pub fn App.start_flood(edit self) {
+  @mode = :flooding(0)
+  @forecast = @game.coming_flood()
+  @message = story.thaw
+}
+
+pub fn App.spread_flood(edit self, front: Column) {
+  if Column.of(front + 1) is some(next) { @mode = :flooding(next) } else { @finish_flood() }
+}
+
+pub fn App.finish_flood(edit self) {
   flood = @game.coming_flood()
   outcome = @game.outcome(@game.valley.spring(flood))
   @game.pass_winter(flood)

@@ -43,7 +43,7 @@ fn camp_dialog(edit app: App) {
 
     ui.label("y wait for spring   n not yet", style: hint)
 
-    if ui.is_pressed(:char('y')) { app.wait_for_spring() }
+    if ui.is_pressed(:char('y')) { app.start_flood() }
     if is_declined() { app.switch_to(:walking) }
   })
 }

@@ -2,7 +2,7 @@
 import extra/tui { Color, Frame, Style }
 import ./erosion { Soil }
 import ./game { Game }
-import ./grid { Cell }
+import ./grid { Cell, Column }
 import ./river { Kingdom }
 import ./valley { Spring, Valley, Willow }
 
@@ -60,11 +60,13 @@ table willow_glyph(willow: Willow) -> Str {
   :grown   => "ΨΨ"
 }
 
-// The ground is drawn from `valley`, which may be a sketch. With a `forecast`, the map shows what
-// that spring would do.
-pub fn draw(edit frame: Frame, current: Game, valley: Valley, forecast: Spring?, cursor: Cell?) {
+// A spring to draw over the map, from the west edge as far as the column `front`.
+pub data Overlay { spring: Spring, front: Column }
+
+// The ground is drawn from `valley`, which may be a sketch.
+pub fn draw(edit frame: Frame, current: Game, valley: Valley, overlay: Overlay?, cursor: Cell?) {
   for cell in grid.all_cells() {
-    tile = tile_at(current, valley, cell, forecast)
+    tile = tile_at(current, valley, cell, overlay)
     frame.put(cell.x * 2, cell.y, tile.glyph, tile.style)
   }
 
@@ -80,13 +82,15 @@ pub fn draw(edit frame: Frame, current: Game, valley: Valley, forecast: Spring?,
   if cursor is some(cell) { frame.put(cell.x * 2, cell.y, "><", cursor_style) }
 }
 
-fn tile_at(current: Game, valley: Valley, cell: Cell, forecast: Spring?) -> Tile {
+fn tile_at(current: Game, valley: Valley, cell: Cell, overlay: Overlay?) -> Tile {
   if Kingdom.all.any(kingdom => cell == game.town(kingdom)) {
     return Tile { glyph: "⌂⌂", style: town_style }
   }
 
   has_store = not current.stored_at(cell).is_empty()
-  if forecast is some(spring) and forecast_tile(valley, cell, spring) is some(tile) {
+  if overlay is some(Overlay { spring, front })
+      and cell.x <= front
+      and forecast_tile(valley, cell, spring) is some(tile) {
     if not has_store { return tile }
     return if spring.washes(cell) {
       Tile { glyph: "!!", style: town_style }

@@ -12,6 +12,7 @@ pub const planted = "You plant a willow. Its roots bind this ground and the four
 pub const surveying = "Looking takes no time. Sketch ditches and willows to see what they would do."
 
 pub const last_call = "This is your last summer. Only coins count, so sell all that you can."
+pub const thaw = "The snow melts in the hills, and the river rises…"
 pub const nothing_to_undo = "There's nothing to undo this summer."
 
 pub fn coins(count: Int) -> Text { count.with_noun("coin", "coins") }

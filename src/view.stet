@@ -7,11 +7,15 @@ import ./app { App }
 import ./erosion { Flood }
 import ./game { Game, pack_size }
 import ./goods { Good }
-import ./grid { Direction }
+import ./grid { Column, Direction }
 import ./inspector
 import ./ledger
 import ./map_view
 import ./story
+
+// The flood crosses a column in each beat, and then stands for a moment so that it can be seen.
+const flood_beat = 50ms
+const flood_crest = 1500ms
 
 const hint = Style { dim: true }
 
@@ -38,6 +42,7 @@ pub fn show(edit app: App) {
     :surveying(_) => survey_keys(edit app)
     :handling(good) => goods_dialog(edit app, good)
     :making_camp => camp_dialog(edit app)
+    :flooding(front) => flood_in_progress(edit app, front)
     :retiring => retire_dialog(edit app)
     :retired => ending_dialog(edit app)
     :quitting => quit_dialog(edit app)
@@ -49,9 +54,10 @@ fn map_and_panels(app: App) {
   cell = app.inspected_cell()
   ui.row(height: :fixed(grid.height), gap: 1, () => {
     ui.canvas(width: :fixed(map_view.columns), (edit frame) => {
-      forecast = app.forecast.map(flood => valley.spring(flood))
+      front = if app.mode is :flooding(column) { column } else { grid.width - 1 }
+      overlay = app.forecast.map(flood => map_view.Overlay { spring: valley.spring(flood), front })
       cursor = if app.mode is :surveying(_) { cell } else { none }
-      map_view.draw(edit frame, app.game, valley, forecast, cursor)
+      map_view.draw(edit frame, app.game, valley, overlay, cursor)
     })
 
     ui.column(width: :fill, () => {
@@ -124,4 +130,15 @@ fn survey_keys(edit app: App) {
 
   if ui.is_pressed(:char('f')) { app.next_forecast() }
   if ui.is_pressed(:char('x')) or ui.is_pressed(:escape) { app.switch_to(:walking) }
+}
+
+fn flood_in_progress(edit app: App, front: Column) {
+  ui.label("Enter skip", style: hint)
+  is_due = if front == grid.width - 1 {
+    ui.after("crest", flood_crest)
+  } else {
+    ui.every("flood", flood_beat)
+  }
+
+  if is_due { app.spread_flood(front) } else if ui.is_pressed(:enter) { app.finish_flood() }
 }

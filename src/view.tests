@@ -9,6 +9,10 @@ fn looped_app() -> App { App { game: Game.in_valley(looped_valley(:loam)) } }
 fn press(edit app: App, keys: Str) -> Text {
   var session = ui.Session.new((80, 24))
   session.send_keys(keys, uses_alt: false)
+  render(edit session, edit app)
+}
+
+fn render(edit session: ui.Session, edit app: App) -> Text {
   session.render((edit provider) => with ui.View = edit provider { show(edit app) }).text()
 }
 
@@ -78,7 +82,7 @@ test "before she camps she sees what's at stake, and afterward what happened" {
   expect press(edit app, "n").contains("Summer 1")
 
   expect app.game.coming_flood() != :low
-  told = press(edit app, "wy")
+  told = press(edit app, "wy\r")
   expect told.contains("Summer 2") and told.contains("9 wool changed country")
   expect told.contains("took 1")
 }
@@ -152,8 +156,8 @@ test "u takes back one move at a time, and skips what was refused" {
 }
 
 test "a spring can't be undone" {
-  expect screen_after("jwyu").contains("nothing to undo")
-    and screen_after("jwyu").contains("Summer 2")
+  expect screen_after("jwy\ru").contains("nothing to undo")
+    and screen_after("jwy\ru").contains("Summer 2")
 }
 
 test "the whole of next summer's decree is on the screen" {
@@ -163,7 +167,7 @@ test "the whole of next summer's decree is on the screen" {
 
 test "after ten summers she retires, and can start again" {
   var app = worn_app()
-  expect press(edit app, "wy".repeat(9)).contains("your last summer")
+  expect press(edit app, "wy\r".repeat(9)).contains("your last summer")
   expect press(edit app, "w").contains("Retire now?")
   expect press(edit app, "n").contains("Summer 10/10")
   expect press(edit app, "wy").contains("You made 30 coins")
@@ -175,4 +179,18 @@ test "after ten summers she retires, and can start again" {
 
 test "q asks first, since the game isn't saved" {
   expect screen_after("q").contains("won't be saved") and screen_after("qn") == screen_after("")
+}
+
+test "the flood sweeps in from the west, can't be undone as it does, and ends by itself" {
+  var app = worn_app(), session = ui.Session.new((80, 24))
+  session.send_keys("wyunx")
+  var screens: List<Text> = [render(edit session, edit app)]
+  for _ in 0..60 {
+    session.advance(flood_beat)
+    screens.push(render(edit session, edit app))
+  }
+
+  expect glyph_at(screens[9], 9, 10) == "$$" and glyph_at(screens[9], 10, 10) == "- "
+  expect glyph_at(screens[40], 10, 10) == "$$" and screens[40].contains("Summer 1/")
+  expect screens[60].contains("Summer 2/") and not screens[60].contains("$$")
 }
