@@ -11,6 +11,7 @@ import ./valley { Cover, Valley }
 pub data Survey { cursor: Cell, sketch: Valley }
 
 pub type Mode =
+  | reading_help
   | walking
   | surveying(Survey)
   | handling(Good)

@@ -38,6 +38,7 @@ fn run_on_screen(edit app: App) -> ui.Ending {
 fn main() -> u8 {
   options = cli.read<Options>("river") catch e { return cli.report(e) }
   var app = App.new(options.seed else u32(Random.below(random_seeds)))
+  app.switch_to(:reading_help)
   ending = run_on_screen(edit app) catch e {
     return io.report(1, "river: can't use the terminal: {e}")
   }

@@ -8,10 +8,14 @@ import ./erosion { Flood }
 import ./game { Game, pack_size }
 import ./goods { Good }
 import ./grid { Column, Direction }
+import ./help
 import ./inspector
 import ./ledger
 import ./map_view
 import ./story
+
+const min_columns = 80
+const min_rows = 24
 
 // The flood crosses a column in each beat, and then stands for a moment so that it can be seen.
 const flood_beat = 50ms
@@ -31,13 +35,43 @@ fn is_steered(direction: Direction) -> Bool {
 }
 
 pub fn show(edit app: App) {
-  ui.label(status(app.game), style: Style { bold: true })
+  ui.with_size((columns, rows) => if columns < min_columns or rows < min_rows {
+    too_small()
+  } else if app.mode is :reading_help {
+    help_page(edit app)
+  } else {
+    main_screen(edit app)
+  })
+}
+
+// No key plays the game while it can't be seen.
+fn too_small() {
+  ui.text(
+    "This game needs a terminal of {min_columns} by {min_rows}. Make it larger, or press Ctrl-C to quit."
+  )
+}
+
+fn help_page(edit app: App) {
+  ui.column(width: :fixed(min_columns), height: :fixed(min_rows - 1), () => help.show())
+  ui.label("Enter play   q quit", style: hint)
+  if ui.is_pressed(:enter) or ui.is_pressed(:escape) { app.switch_to(:walking) }
+  if ui.is_pressed(:char('q')) { app.switch_to(:quitting) }
+}
+
+fn main_screen(edit app: App) {
+  ui.row(width: :fixed(min_columns), () => {
+    ui.label(status(app.game), style: Style { bold: true })
+    ui.spacer()
+    if app.mode is :walking { ui.label("? help  q quit", style: hint) }
+  })
+
   map_and_panels(app)
   legend(app.forecast)
   ui.label(news(app.game), style: Style { italic: true })
   ui.column(height: :fixed(2), () => ui.text(app.message, style: Style { bold: true }))
 
   match app.mode {
+    :reading_help => {}
     :walking => walking_keys(edit app)
     :surveying(_) => survey_keys(edit app)
     :handling(good) => goods_dialog(edit app, good)
@@ -73,7 +107,7 @@ fn map_and_panels(app: App) {
 fn status(current: Game) -> Text {
   days = current.days.with_noun("day", "days")
   coins = story.coins(current.purse)
-  "Let the River Carry It   Summer {current.summer}/{game.last_summer}   {days} left   {coins}   pack {current.pack.total()}/{pack_size}"
+  "Summer {current.summer}/{game.last_summer}   {days} left   {coins}   pack {current.pack.total()}/{pack_size}"
 }
 
 fn news(current: Game) -> Text {
@@ -110,6 +144,7 @@ fn walking_keys(edit app: App) {
   if ui.is_pressed(:char('f')) { app.next_forecast() }
   if ui.is_pressed(:char('x')) { app.start_survey() }
   if ui.is_pressed(:char('u')) { app.undo() }
+  if ui.is_pressed(:char('?')) { app.switch_to(:reading_help) }
   if ui.is_pressed(:char('w')) { app.end_summer() }
   if ui.is_pressed(:char('q')) { app.switch_to(:quitting) }
 }

@@ -194,3 +194,21 @@ test "the flood sweeps in from the west, can't be undone as it does, and ends by
   expect glyph_at(screens[40], 10, 10) == "$$" and screens[40].contains("Summer 1/")
   expect screens[60].contains("Summer 2/") and not screens[60].contains("$$")
 }
+
+test "the help fits on the screen" {
+  page = screen_after("?")
+  expect page.contains("Let the River Carry It")
+    and page.contains("ditch.")
+    and not page.contains("…")
+  expect screen_after("?\r") == screen_after("")
+}
+
+test "a terminal that's too small says so, and no key plays" (columns: u8, rows: u8) {
+  var app = looped_app(), session = ui.Session.new((Int(columns), Int(rows)))
+  _ = render(edit session, edit app)
+  session.send_keys("j")
+  screen = render(edit session, edit app)
+  is_too_small = columns < 80 or rows < 24
+  expect app.game.days == if is_too_small { 100 } else { 99 }
+  expect screen.contains("needs a") == is_too_small or columns < 20 or rows < 2
+}
