@@ -65,10 +65,12 @@ pub fn proclamation(decree: Decree) -> Text {
   }
 }
 
+// Carrying goods makes about 250 coins, and camping in a loop each winter about 1,500. To do much
+// better, she has to leave stores as well.
 pub table retirement(purse: Size) -> Str {
   0..=99      => "You retire to a ditch of your own digging."
   100..=499   => "You retire to a rented room, and the customs men send a card."
-  500..=1199  => "You retire to a cottage, well back from the bank."
-  1200..=1999 => "You retire to a manor, and let the river decide where it's taxed."
+  500..=1399  => "You retire to a cottage, well back from the bank."
+  1400..=2399 => "You retire to a manor, and let the river decide where it's taxed."
   else        => "Both kingdoms borrow from you, and neither dares to search your pack."
 }
