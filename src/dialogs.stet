@@ -76,10 +76,13 @@ fn ending_dialog(edit app: App) {
 
 fn quit_dialog(edit app: App) {
   ui.dialog("quit", "Quit?", gap: 1, () => {
-    ui.text("This game won't be saved. To start its valley again, run with --seed {app.game.seed}.")
-    ui.label("y quit   n keep playing", style: hint)
+    ui.text(
+      "This game won't be saved. To come back to its valley, run with --seed {app.game.seed}."
+    )
+    ui.label("y quit   r start over   n keep playing", style: hint)
 
     if ui.is_pressed(:char('y')) { ui.quit() }
+    if ui.is_pressed(:char('r')) { app = App.new(app.game.seed) }
     if is_declined() { app.switch_to(:walking) }
   })
 }

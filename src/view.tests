@@ -212,3 +212,9 @@ test "a terminal that's too small says so, and no key plays" (columns: u8, rows:
   expect app.game.days == if is_too_small { 100 } else { 99 }
   expect screen.contains("needs a") == is_too_small or columns < 20 or rows < 2
 }
+
+test "a peddler who's ruined can start over without leaving" {
+  var app = worn_app()
+  expect press(edit app, "\rt\rjjjjjjjjjjjjwy\r").contains("0 coins   pack 0/10")
+  expect press(edit app, "qr").contains("Summer 1/10   100 days left   30 coins")
+}
