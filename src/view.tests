@@ -218,3 +218,16 @@ test "a peddler who's ruined can start over without leaving" {
   expect press(edit app, "\rt\rjjjjjjjjjjjjwy\r").contains("0 coins   pack 0/10")
   expect press(edit app, "qr").contains("Summer 1/10   100 days left   30 coins")
 }
+
+test "no run of keys breaks the screen" (choices: List<u8>, in_last_summer: Bool) {
+  var app = worn_app(), session = ui.Session.new((80, 24))
+  while in_last_summer and not app.game.is_last_summer() { app.finish_flood() }
+
+  _ = render(edit session, edit app)
+  for choice in choices.first_items(40) {
+    events = session.active_events()
+    session.send_event(events[choice % events.size])
+    expect render(edit session, edit app)
+      .contains(if app.mode is :reading_help { "The trick" } else { "Summer" })
+  }
+}

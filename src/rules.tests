@@ -1,0 +1,145 @@
+// Plays at random in real valleys, and checks the rules in NOTES.md against books of its own.
+import random
+import ./game { Game, town }
+import ./goods { Good }
+import ./grid { Cell, Direction }
+import ./river { Kingdom }
+import ./valley { Valley }
+
+// All the dry land that can be walked to from `start`.
+fn land_around(valley: Valley, start: Cell) -> Set<Cell> {
+  var land = Set.of([start]), waiting: List<Cell> = [start]
+  while waiting.pop() is some(cell) {
+    for next in cell.neighbors() {
+      if not valley.river.course.has(next) and not land.has(next) {
+        land.add(next)
+        waiting.push(next)
+      }
+    }
+  }
+
+  land
+}
+
+fn check_border(valley: Valley) {
+  for kingdom in Kingdom.all {
+    land = land_around(valley, town(kingdom))
+    expect not land.has(town(kingdom.other()))
+    expect land.all(cell => valley.river.kingdom_at(cell) == kingdom)
+  }
+}
+
+// Where each crate ought to be, and how many coins she ought to have.
+type Books {
+  coins: Int,
+  pack: List<Good> = [],
+  ground: List<(Cell, Good)> = [],
+  last_shore: Kingdom,
+}
+
+fn Books.check(self, played: Game) {
+  expect played.purse == @coins
+  for good in Good.all {
+    expect played.pack.count(good) == @pack.count(each => each == good)
+  }
+
+  expect grid.all_cells().sum(cell => played.stored_at(cell).total()) == @ground.size
+  for (cell, good) in @ground {
+    expect played.stored_at(cell).count(good) == @ground.count(crate => crate == (cell, good))
+  }
+}
+
+fn Books.unpack(edit self, good: Good) {
+  _ = @pack.remove(@pack.find(good) else panic("she moved a crate that she didn't have"))
+}
+
+fn Books.walk(edit self, edit played: Game, direction: Direction) {
+  played.walk(direction)
+  shore = played.valley.river.kingdom_at(played.at) else return
+  if shore != @last_shore {
+    @coins -= @pack.sum(good => Int(played.market.prices_of(good).duty))
+  }
+
+  @last_shore = shore
+}
+
+fn Books.put_down(edit self, edit played: Game, good: Good) {
+  if played.is_in_town() {
+    played.sell(good)
+    prices = played.market.prices_of(good)
+    @coins += if good.maker == @last_shore { prices.home } else { prices.abroad }
+  } else {
+    played.store(good)
+    @ground.push((played.at, good))
+  }
+
+  @unpack(good)
+}
+
+fn Books.pick_up(edit self, edit played: Game, good: Good) {
+  if played.is_in_town() {
+    played.buy(good)
+    @coins -= played.market.prices_of(good).home
+  } else {
+    played.fetch(good)
+    _ = @ground.remove(
+      @ground.find((played.at, good)) else panic("she fetched a crate that wasn't there")
+    )
+  }
+
+  @pack.push(good)
+}
+
+fn Books.winter(edit self, edit played: Game) {
+  forecast = played.valley.spring(played.coming_flood())
+  outcome = played.outcome(forecast)
+  crates = @pack.size + @ground.size
+  expect outcome.moved.total() + outcome.stayed.total() + outcome.lost.total() == crates
+
+  @ground.retain(((cell, _)) => not forecast.washes(cell))
+  if forecast.fate(played.at) is some(kingdom) { @last_shore = kingdom } else { @pack.clear() }
+  expect outcome.lost.total() == crates - @pack.size - @ground.size
+
+  played.pass_winter(played.coming_flood())
+  expect played.valley.river.course == forecast.after.river.course
+}
+
+// She heads for the towns in turn, with detours, so that she often trades and crosses.
+fn heading(from: Cell, goal: Cell) -> Direction {
+  if from.y != goal.y {
+    if from.y < goal.y { :south } else { :north }
+  } else {
+    if from.x < goal.x { :east } else { :west }
+  }
+}
+
+test "ten summers of random play keep the border, the crates and the coins right" {
+  set_time_limit(120s)
+  seed = u32(each(0..12))
+  var rng = random.new(seed), played = Game.new(seed), goal = Kingdom.quibble
+  var books = Books { coins: game.starting_coins, last_shore: :quibble }
+  loop {
+    check_border(played.valley)
+    for _ in 0..200 {
+      if played.at == town(goal) and rng.chance(0.2) { goal = goal.other() }
+
+      good = Good.all[rng.below(4)]
+      match rng.below(50) {
+        0 => played.dig()
+        1 => played.plant()
+        2..=4 => books.walk(edit played, Direction.all[rng.below(4)])
+        5..=10 => books.put_down(edit played, good)
+        11..=29 => books.pick_up(edit played, good)
+        else => if played.at != town(goal) {
+          books.walk(edit played, heading(played.at, town(goal)))
+        }
+      } catch _ {}  // A refusal leaves the books as they were, and so it must the game.
+
+      books.check(played)
+    }
+
+    if played.is_last_summer() { return }
+    books.winter(edit played)
+    books.check(played)
+  }
+}
