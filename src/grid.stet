@@ -31,7 +31,16 @@ pub fn Cell.toward(self, direction: Direction) -> Cell? {
   Cell { x: try Column.of(@x + direction.dx), y: try Row.of(@y + direction.dy) }
 }
 
-pub fn Cell.neighbors(self) -> List<Cell> { Direction.all.filter_map(way => @toward(way)) }
+pub fn Cell.neighbors(self) -> List<Cell> {
+  claim every other: Cell { result.has(other) == @touches(other) }
+
+  var cells = List<Cell>()
+  for way in Direction.all {
+    if @toward(way) is some(cell) { cells.push(cell) }
+  }
+
+  cells
+}
 
 // Whether two cells share a side.
 pub fn Cell.touches(self, other: Cell) -> Bool { (@x - other.x).abs() + (@y - other.y).abs() == 1 }

@@ -9,46 +9,42 @@ fn spread_over(river: River, more: [(Column, Row)], water: Water) -> Spread {
   spread
 }
 
+fn course_after(river: River, more: [(Column, Row)], water: Water) -> List<Cell> {
+  settle(spread_over(river, more, water), river).course
+}
+
 test "with nowhere else to go, the river keeps its bed" {
-  expect settle(spread_over(looped_river(), [], :ditch))?.course == looped_river().course
+  expect course_after(looped_river(), [], :ditch) == looped_river().course
 }
 
 test "the river swings out into scoured ground, but not into a ditch that's longer" {
   straight = River.straight(9)
   bulge: List<(Column, Row)> = [(3, 8), (4, 8), (5, 8)]
-  expect settle(spread_over(straight, bulge, :scoured))?.course
-    == course_of(9, "eeenees" + "e".repeat(20))
-  expect settle(spread_over(straight, bulge, :ditch))?.course == straight.course
+  expect course_after(straight, bulge, :scoured) == course_of(9, "eeenees" + "e".repeat(20))
+  expect course_after(straight, bulge, :ditch) == straight.course
 }
 
 test "a ditch through the neck cuts off a loop, once it's dug all the way" {
   looped = looped_river()
-  expect settle(spread_over(looped, [(10, 6)], :ditch))?.course == looped.course
-  expect settle(spread_over(looped, [(10, 6), (11, 6)], :ditch))?.course == River.straight(6).course
+  expect course_after(looped, [(10, 6)], :ditch) == looped.course
+  expect course_after(looped, [(10, 6), (11, 6)], :ditch) == River.straight(6).course
 }
 
-test "water that doesn't reach across makes no river" {
-  var spread = spread_over(River.straight(9), [], :ditch)
-  spread[Cell { x: each(0, 12, 25), y: 9 }.index()] = none
-  expect settle(spread) is none
-}
-
-// The least drag of any way across, found slowly by trying every cell until nothing improves.
+// The least drag of any way across, by Dijkstra's algorithm from the west edge.
 fn least_drag(spread: Spread) -> Int? {
-  var best = Map<Cell, Int>(), has_improved = true
-  wet = grid.all_cells().filter(cell => spread[cell.index()] is not none)
-  while has_improved {
-    has_improved = false
-    for cell in wet {
-      ways = if cell.x == 0 { [0] } else { cell.neighbors().filter_map(from => best.get(from)) }
-      drag = (ways.min() else continue) + (spread[cell.index()]?.drag else continue)
-      if best.get(cell) is some(known) and known <= drag { continue }
-      best[cell] = drag
-      has_improved = true
-    }
+  var done = Set<Cell>(), queue = Heap<(Int, Cell)>(), totals = List<Int>()
+  for y in 0..height { queue.push((0, Cell { x: 0, y }), (a, b) => a.0 < b.0) }
+
+  while queue.pop((a, b) => a.0 < b.0) is some((so_far, cell)) {
+    water = spread[cell.index()] else continue
+    if done.has(cell) { continue }
+    if cell.x == width - 1 { totals.push(so_far + water.drag) }
+
+    done.add(cell)
+    for next in cell.neighbors() { queue.push((so_far + water.drag, next), (a, b) => a.0 < b.0) }
   }
 
-  best.filter_map((cell, drag) => if cell.x == width - 1 { drag } else { none }).min()
+  totals.min()
 }
 
 test "however the water spreads, it settles in the channel of least drag" (seed: u32, wetness: u8) {
@@ -57,6 +53,6 @@ test "however the water spreads, it settles in the channel of least drag" (seed:
     if water is none and rng.below(256) < wetness { water = rng.choice(Water.all) }
   }
 
-  river = settle(spread) else panic("there's no channel")
+  river = settle(spread, looped_river())
   expect river.course.filter_map(cell => spread[cell.index()]?.drag).sum() == least_drag(spread)
 }

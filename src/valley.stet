@@ -82,7 +82,7 @@ pub fn Valley.spring(self, flood: Flood) -> Spring {
   }
 
   spread: Spread = arrays.filled_by(index => @water_at(Cell.at_index(index), flood))
-  river = routing.settle(spread) else panic("the old bed is always a way across")
+  river = routing.settle(spread, @river)
   plots: [Plot; cell_count] =
     arrays.filled_by(index => @plot_after(Cell.at_index(index), flood, river))
   Spring { spread, after: Valley { river, plots } }
