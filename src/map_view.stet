@@ -21,18 +21,20 @@ const water_style = Style { color: :rgb(150, 205, 250), background: :rgb(30, 100
 const flooded_style = Style { color: :rgb(170, 195, 210), background: :rgb(84, 118, 136) }
 const changing_style = Style { color: bright, background: :rgb(165, 70, 190), bold: true }
 const ditch_style = Style { color: :rgb(150, 205, 250), background: :rgb(40, 32, 28) }
+const texture_color: Color = :rgb(185, 182, 165)
 const willow_color: Color = :rgb(190, 255, 130)
 const crumbling_color: Color = :rgb(235, 205, 160)
 
-// The ground's color shows its kingdom, and is darker where the soil is firmer.
+// The ground's color shows its kingdom, and is darker where the soil is firmer. Duller colors than
+// these would round to gray on a terminal that has only 256.
 table ground_color(kingdom: Kingdom, soil: Soil) -> Color {
   :quibble | :sand => :rgb(88, 124, 70)
-  :quibble | :loam => :rgb(62, 102, 56)
-  :quibble | :clay => :rgb(46, 84, 50)
+  :quibble | :loam => :rgb(36, 106, 38)
+  :quibble | :clay => :rgb(20, 86, 28)
   :quibble | :rock => :rgb(44, 60, 48)
-  :cavil   | :sand => :rgb(150, 112, 66)
-  :cavil   | :loam => :rgb(128, 88, 52)
-  :cavil   | :clay => :rgb(108, 68, 46)
+  :cavil   | :sand => :rgb(162, 122, 68)
+  :cavil   | :loam => :rgb(134, 92, 38)
+  :cavil   | :clay => :rgb(120, 72, 22)
   :cavil   | :rock => :rgb(72, 52, 44)
 }
 
@@ -40,11 +42,6 @@ table ground_color(kingdom: Kingdom, soil: Soil) -> Color {
 pub table kingdom_color(kingdom: Kingdom) -> Color {
   :quibble => :green
   :cavil   => :yellow
-}
-
-table texture_color(kingdom: Kingdom) -> Color {
-  :quibble => :rgb(130, 165, 105)
-  :cavil   => :rgb(190, 150, 100)
 }
 
 table texture(soil: Soil) -> Str {
@@ -113,7 +110,7 @@ fn forecast_tile(valley: Valley, cell: Cell, spring: Spring) -> Tile? {
 fn ground_tile(valley: Valley, cell: Cell) -> Tile {
   kingdom = valley.river.kingdom_at(cell) else return Tile { glyph: "~~", style: water_style }
   soil = valley.plot(cell).soil
-  ground = Style { color: texture_color(kingdom), background: ground_color(kingdom, soil) }
+  ground = Style { color: texture_color, background: ground_color(kingdom, soil) }
   match valley.plot(cell).cover {
     :ditch => return Tile { glyph: "══", style: ditch_style }
     :willow(willow) => return Tile {

@@ -30,9 +30,9 @@ pub fn crossing(kingdom: Kingdom, duty: Int) -> Text {
 }
 
 table flood_news(flood: Flood) -> Str {
-  :low   => "The flood was low."
-  :usual => "The flood was as usual."
-  :high  => "The flood was high."
+  :low   => "A low flood."
+  :usual => "A usual flood."
+  :high  => "A high flood."
 }
 
 pub fn spring_news(flood: Flood, outcome: Outcome) -> Text {
@@ -42,7 +42,7 @@ pub fn spring_news(flood: Flood, outcome: Outcome) -> Text {
   }
 
   if not outcome.lost.is_empty() { news.add(" The water took {outcome.lost.describe()}.") }
-  if outcome.must_swim { news.add(" You had to swim for town.") }
+  if outcome.must_swim { news.add(" You swam for town.") }
   news
 }
 

@@ -107,7 +107,8 @@ fn map_and_panels(app: App) {
 fn status(current: Game) -> Text {
   days = current.days.with_noun("day", "days")
   coins = story.coins(current.purse)
-  "Summer {current.summer}/{game.last_summer}   {days} left   {coins}   pack {current.pack.total()}/{pack_size}"
+  pack = "pack {current.pack.total()}/{pack_size}"
+  "Summer {current.summer}/{game.last_summer} in {current.side.title}  {days} left  {coins}  {pack}"
 }
 
 fn news(current: Game) -> Text {

@@ -50,9 +50,9 @@ test "the panel describes the ground that she stands on" {
 
 test "the market's dialog buys and sells one crate, or as many as it can" {
   expect screen_after("\r").contains("for sale")
-  expect screen_after("\rlllh\r").contains("24 coins   pack 2/10")
-  expect screen_after("\rjt\r").contains("2 coins   pack 2/10")
-  expect screen_after("\rts\x1b").contains("30 coins   pack 0/10")
+  expect screen_after("\rlllh\r").contains("24 coins  pack 2/10")
+  expect screen_after("\rjt\r").contains("2 coins  pack 2/10")
+  expect screen_after("\rts\x1b").contains("30 coins  pack 0/10")
 }
 
 test "buying all is refused only if she can't buy any" {
@@ -215,8 +215,8 @@ test "a terminal that's too small says so, and no key plays" (columns: u8, rows:
 
 test "a peddler who's ruined can start over without leaving" {
   var app = worn_app()
-  expect press(edit app, "\rt\rjjjjjjjjjjjjwy\r").contains("0 coins   pack 0/10")
-  expect press(edit app, "qr").contains("Summer 1/10   100 days left   30 coins")
+  expect press(edit app, "\rt\rjjjjjjjjjjjjwy\r").contains("0 coins  pack 0/10")
+  expect press(edit app, "qr").contains("Summer 1/10 in Quibble  100 days left  30 coins")
 }
 
 test "no run of keys breaks the screen" (choices: List<u8>, in_last_summer: Bool) {
