@@ -95,6 +95,9 @@ pub fn Game.walk(edit self, direction: Direction) {
   // She can't be charged for crossing a border that she couldn't see.
   claim if not (old self).is_wading() { @side == old @side and @purse == old @purse }
 
+  // Nor can she be charged before she has landed.
+  claim if @is_wading() { @side == old @side and @purse == old @purse }
+
   to = @at.toward(direction) else fail Refusal.edge_of_map
   landing = @valley.river.kingdom_at(to)
   proof if not @is_wading() and landing is not none {
