@@ -77,7 +77,7 @@ fn ending_dialog(edit app: App) {
 fn quit_dialog(edit app: App) {
   ui.dialog("quit", "Quit?", gap: 1, () => {
     ui.text(
-      "This game won't be saved. To come back to its valley, run with --seed {app.game.seed}."
+      "This game won't be saved. To come back to this valley, give the program its number, {app.game.seed}."
     )
     ui.label("y quit   r start over   n keep playing", style: hint)
 

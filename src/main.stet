@@ -1,4 +1,4 @@
-// river
+// river [VALLEY]
 //
 // Plays Let the River Carry It on the terminal.
 import cli
@@ -11,10 +11,10 @@ import ./view
 
 // A game of trade across a border that follows a wandering river.
 data Options {
-  seed: u32?,  // play valley number N, and not one that's chosen at random
+  seed: u32?,  // the number of the valley to play, which is otherwise chosen at random
 }
 
-Options is cli.Cli { seed as "--seed N" }
+Options is cli.Cli { seed as "VALLEY" }
 
 // A valley that's chosen at random has a number that's short enough to remember.
 const random_seeds = 100_000

@@ -35,3 +35,8 @@ test "it says so if there's no terminal" {
   Terminal.attached = false
   expect main() == 1 and Log.lines.any(line => line.contains("can't use the terminal"))
 }
+
+test "a valley number that's out of range is refused before the screen is taken" {
+  Env.arguments = [each("-1", "4294967296", "seven")]
+  expect main() == 2 and Stdout.out.is_empty()
+}

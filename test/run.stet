@@ -1,6 +1,5 @@
 // Types into the built program, PROGRAM, on a terminal of its own, and checks what it draws.
-//
-// Keep this to starting, a key or two and quitting. Test whole screens with a ui.Session.
+// It plays the first trade in README.md, and then waits out the rest of the game.
 import exec
 import net
 import settings
@@ -25,11 +24,19 @@ fn main() {
     input_permit: exec.any_input(),
   }
 
-  :started(child) = exec.start(program, options) else panic("it didn't start")
+  :started(child) = exec.start("{program} 7", options) else panic("it didn't start")
   terminal = Exec.stream(child, :input) else panic("it has no terminal")
   var screen = tui.Pane.new(80, 24, 0)
   wait_for(terminal, edit screen, "Let the River Carry It")
-  terminal.add("qy".bytes)
+  terminal.add("\r\rt\rhhhhhjjjjjjjjdldldjjhw".bytes)
+  wait_for(terminal, edit screen, "10 over the border")
+  terminal.add("y".bytes)
+  wait_for(terminal, edit screen, "10 wool changed country")
+  terminal.add("jjjjjjjlllllllll\rs\r".bytes)
+  wait_for(terminal, edit screen, "100 coins")
+  terminal.add("{"wy\r".repeat(8)}wy".bytes)
+  wait_for(terminal, edit screen, "You retire to a rented room")
+  terminal.add("q".bytes)
 
   // Read to the end, since it can't end while the terminal's buffer is full.
   while tasks.limit_waits(10s, () => terminal.next()) is not none {}
