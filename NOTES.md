@@ -17,3 +17,27 @@
 5. A bank gives way only for reasons that I can inspect: its bend, its soil and its roots. Roots
    never make it weaker, and the spring does just what its forecast showed.
 6. I never owe coins or days, and something that I'm refused costs me nothing.
+
+## Other rules that a player would notice
+The help page gives the rule for erosion and the days that things take.
+
+- **The channel.** After a flood the river takes the way across the wet ground with the least drag:
+  1 for each bank that gave way, 12 for each cell of its old bed and 13 for each ditch. So it swings
+  out into fallen banks, and takes a ditch only as a shortcut.
+- **Washed ground.** Goods are lost on any ground that the flood covers, even if the channel settles
+  elsewhere. Every ditch fills, joined to the river or not, and stays a ditch until the river takes it.
+- **Banks.** A bank is a dry cell that meets the channel at a side or a corner. It gives way only in
+  a flood that adds to its wear, and the inside of a bend can mend. One that gave way stays fully
+  worn. Ground that's no longer a bank loses its wear, and an old bed becomes sand.
+- **Willows** add 4, then 6, then 8 to their own cell's strength as they grow, and half of that to
+  the four cells beside it. They cost no coins, can't be dug up, and are lost if their bank gives way.
+- **Digging** takes 4 days in sand, 7 in loam and 11 in clay. Rock can't be dug or planted.
+- **Wading.** She stays in the kingdom that she left until she lands in the other. If she can't pay
+  the duty she can't land, but she can turn back. Duty is due even on a kingdom's own goods.
+- **Camping.** If the water takes her camp, or she winters in the river, she loses her pack and
+  starts the summer in the town of the kingdom that she was in. Unused days are lost.
+- **Markets.** A town sells only its own two goods, restocks each summer, and buys them back at the
+  same price. Trading and storing take no days. A store holds any number of crates, and her pack ten.
+- **Decrees.** From the second summer, one good's price or duty is changed for that summer only. It's
+  proclaimed the summer before.
+- **The end.** There's no spring after the tenth summer, and unsold goods count for nothing.
