@@ -9,7 +9,7 @@
 
 ## Rules that must always hold
 1. The river is always one unbroken channel, from the west edge of the map to the east.
-2. Every dry cell is in exactly one kingdom, and I can't get from one to the other without wading.
+2. Every dry cell is in exactly one kingdom, and I can't walk from one to the other without wading.
 3. I pay duty only on what I carry across, and I always pay it on that. Whatever changes country by
    staying still is free.
 4. Goods that I leave stay where I left them, unless the water takes that ground. No crate appears

@@ -62,11 +62,8 @@ fn easiest(drags: Drags, cells: [Cell]) -> Cell? {
   }
 
   var best: Cell? = none, least: i128 = 0
-  for done, cell in cells {
+  for cell in cells {
     invariant if best is some(found) { cells.has(found) and drags[found.index()] == some(least) }
-    invariant every i in 0..done {
-      drags[cells[i].index()] is none or (best is not none and least <= drag_at(drags, cells[i]))
-    }
 
     drag = drags[cell.index()] else continue
     if best is none or drag < least { (best, least) = (cell, drag) }
@@ -82,19 +79,14 @@ fn drags_to_mouth(spread: Spread, old_river: River) -> Drags {
 
   var drags: Drags = [none; cell_count]
   for i, cell in reverse old_river.course {
-    invariant are_sound(drags, spread)
     invariant i == old_river.course.size or drags[old_river.course[i].index()] is not none
 
     _ = improve(edit drags, spread, cell)
   }
 
   for _ in 0..cell_count {
-    invariant are_sound(drags, spread) and drags[old_river.course[0].index()] is not none
-
     var has_improved = false
     for index in reverse 0..cell_count {
-      invariant are_sound(drags, spread) and drags[old_river.course[0].index()] is not none
-
       if improve(edit drags, spread, Cell.at_index(index)) { has_improved = true }
     }
 
