@@ -1,7 +1,6 @@
 // The peddler and all that she can do. This module knows nothing about the screen.
 part earthworks, seasons, storing, trade
 
-import arrays
 import random
 import ./erosion { Flood, Soil }
 import ./goods { Good, Load }

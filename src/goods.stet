@@ -1,5 +1,4 @@
 // The goods that are traded, which are counted in crates.
-import arrays
 import ./river { Kingdom }
 
 pub table Good | maker: Kingdom {
@@ -23,7 +22,9 @@ pub fn Load.total(self) -> Int {
 pub fn Load.is_empty(self) -> Bool { @total() == 0 }
 
 pub fn Load.plus(self, other: Load) -> Load {
-  Load { crates: arrays.filled_by(index => @crates[index] + other.crates[index]) }
+  var sum = self
+  for index in 0..good_count { sum.crates[index] += other.crates[index] }
+  sum
 }
 
 pub fn Load.add_crate(edit self, good: Good) { @crates[Int(good)] += 1 }

@@ -1,5 +1,4 @@
 // Makes the valley that a game starts in.
-import arrays
 import random { Rng }
 import ./erosion { Flood, Soil }
 import ./grid { Cell, cell_count, height, width }
@@ -63,13 +62,16 @@ fn patchwork(edit rng: Rng) -> [Plot; cell_count] {
     patches.push((center, patch_soils[rng.below(patch_soils.size)]))
   }
 
-  arrays.filled_by(index => {
-    cell = Cell.at_index(index)
-    if cell.y == 0 or cell.y == height - 1 { return Plot { soil: :rock } }
+  var plots = [Plot { soil: :rock }; cell_count]
+  for cell in grid.all_cells() {
+    if cell.y == 0 or cell.y == height - 1 { continue }
 
-    (_, soil) = patches.min_by(
-      ((center, _)) => (center.x - cell.x).pow(2) + (center.y - cell.y).pow(2)
-    ) else panic("there are patches")
-    Plot { soil }
-  })
+    (_, soil) = patches.min_by(((center, _)) => squared_distance(center, cell))
+      else panic("there are patches")
+    plots[cell.index()].soil = soil
+  }
+
+  plots
 }
+
+fn squared_distance(a: Cell, b: Cell) -> Int { (a.x - b.x).pow(2) + (a.y - b.y).pow(2) }

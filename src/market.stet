@@ -1,5 +1,4 @@
 // One summer's prices, and the crates that are left for sale.
-import arrays
 import random { Rng }
 import ./goods { Good, Load, good_count }
 import ./river { Kingdom }
@@ -39,10 +38,13 @@ fn Prices.under(self, fuss: Fuss) -> Prices {
 pub data Market { prices: [Prices; good_count], for_sale: Load }
 
 pub fn Market.usual() -> Market {
-  Market {
-    prices: arrays.filled_by(index => usual_prices(Good.all[index])),
-    for_sale: Load { crates: arrays.filled_by(index => crates_made(Good.all[index])) },
+  var market = Market { prices: [usual_prices(:wool); good_count], for_sale: Load {} }
+  for good in Good.all {
+    market.prices[Int(good)] = usual_prices(good)
+    market.for_sale.crates[Int(good)] = crates_made(good)
   }
+
+  market
 }
 
 pub fn Market.under(decree: Decree) -> Market {

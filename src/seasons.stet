@@ -34,11 +34,9 @@ pub fn Game.pass_winter(edit self, flood: Flood) {
   }
 
   spring = @valley.spring(flood)
-  @stores = arrays.filled_by(index => if spring.washes(Cell.at_index(index)) {
-    Load {}
-  } else {
-    @stores[index]
-  })
+  for index in 0..cell_count {
+    if spring.washes(Cell.at_index(index)) { @stores[index] = Load {} }
+  }
 
   if spring.fate(@at) is some(kingdom) {
     @side = kingdom

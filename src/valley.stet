@@ -1,5 +1,4 @@
 // The floodplain: its river and its ground, and what a spring flood does to them.
-import arrays
 import ./bends
 import ./erosion { Bank, Flood, Soil }
 import ./grid { Cell, cell_count }
@@ -81,10 +80,15 @@ pub fn Valley.spring(self, flood: Flood) -> Spring {
         or (@bank_at(cell) is some(bank) and bank.gives_way(flood)))
   }
 
-  spread: Spread = arrays.filled_by(index => @water_at(Cell.at_index(index), flood))
+  var spread: Spread = [none; cell_count]
+  for index in 0..cell_count { spread[index] = @water_at(Cell.at_index(index), flood) }
+
   river = routing.settle(spread, @river)
-  plots: [Plot; cell_count] =
-    arrays.filled_by(index => @plot_after(Cell.at_index(index), flood, river))
+  var plots = @plots
+  for index in 0..cell_count {
+    plots[index] = @plot_after(Cell.at_index(index), flood, river)
+  }
+
   Spring { spread, after: Valley { river, plots } }
 }
 
