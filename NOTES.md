@@ -1,11 +1,7 @@
 # Notes
 
 ## Open questions about the spec
-- **Does the peddler count as something that stays still?** The spec says "anything", so she does. If
-  she winters on ground that changes country, she and her pack change country free of duty.
-- **How much of next spring can be known?** Bend, soil and roots can all be inspected, but the height
-  of the flood can't. It's one of three, and the player can see what each of the three would do.
-- **How does a game end?** The spec doesn't say. It lasts ten summers, and the score is her purse.
+None.
 
 ## Rules that must always hold
 1. The river is always one unbroken channel, from the west edge of the map to the east.
@@ -21,6 +17,7 @@
 ## Other rules that a player would notice
 The help page gives the rule for erosion and the days that things take.
 
+- **Floods.** A flood has one of three heights. She isn't told which is coming, but can preview each.
 - **The channel.** After a flood the river takes the way across the wet ground with the least drag:
   1 for each bank that gave way, 12 for each cell of its old bed and 13 for each ditch. So it swings
   out into fallen banks, and takes a ditch only as a shortcut.
@@ -34,10 +31,12 @@ The help page gives the rule for erosion and the days that things take.
 - **Digging** takes 4 days in sand, 7 in loam and 11 in clay. Rock can't be dug or planted.
 - **Wading.** She stays in the kingdom that she left until she lands in the other. If she can't pay
   the duty she can't land, but she can turn back. Duty is due even on a kingdom's own goods.
-- **Camping.** If the water takes her camp, or she winters in the river, she loses her pack and
-  starts the summer in the town of the kingdom that she was in. Unused days are lost.
+- **Camping.** If she winters on ground that changes country, she and her pack change country free of
+  duty. If the water takes her camp, or she winters in the river, she loses her pack and starts the
+  summer in the town of the kingdom that she was in. Unused days are lost.
 - **Markets.** A town sells only its own two goods, restocks each summer, and buys them back at the
   same price. Trading and storing take no days. A store holds any number of crates, and her pack ten.
 - **Decrees.** From the second summer, one good's price or duty is changed for that summer only. It's
   proclaimed the summer before.
-- **The end.** There's no spring after the tenth summer, and unsold goods count for nothing.
+- **The end.** A game lasts ten summers, and is scored by her purse. There's no spring after the
+  tenth, and unsold goods count for nothing.
