@@ -1,6 +1,6 @@
 // A Session runs the view with no terminal.
 import ./fixtures { looped_valley, valley_with_a_worn_neck }
-import ./market { Decree, Fuss }
+import ./market { Decree, Fuss, Prices }
 
 // The peddler starts at (10, 0), due north of the loop's neck.
 fn looped_app() -> App { App { game: Game.in_valley(looped_valley(:loam)) } }
@@ -163,6 +163,51 @@ test "a spring can't be undone" {
 test "the whole of next summer's decree is on the screen" {
   expect screen_after("").contains(story.proclamation(looped_app().game.coming_decree()))
   expect story.proclamation(Decree { fuss: each(Fuss.all), good: each(Good.all) }).size <= 80
+}
+
+fn valley_7_after(keys: Str) -> Text {
+  var app = App.new(7)
+  press(edit app, keys)
+}
+
+// She spends every winter in town.
+fn valley_7_in_summer(summer: Int) -> Text { valley_7_after("wy\r".repeat(summer - 1)) }
+
+// The line below the status line, the map and the legend.
+fn news_on(screen: Str) -> Text { screen.lines()[grid.height + 2].trim() }
+
+// The table beside the foot of the map, which has a row for each good.
+fn prices_on(screen: Str) -> List<Prices> {
+  Good.all.map(good => {
+    words = screen.lines()[1 + grid.height - Good.all.size + Int(good)].words().list()
+    expect words.has(good.name)
+    figures = words.last_items(3).map(word => u8(word.to_int() else panic("that isn't a price")))
+    Prices { home: figures[0], abroad: figures[1], duty: figures[2] }
+  })
+}
+
+const cheap = Prices { home: 3, abroad: 10, duty: 6 }
+const dear = Prices { home: 14, abroad: 36, duty: 20 }
+
+test "a craze for amber is proclaimed with its price and its duty" {
+  expect news_on(valley_7_in_summer(2))
+    == "Next summer, Cavil craves amber: its price rises to 54, and its duty to 32."
+  expect prices_on(valley_7_in_summer(3))
+    == [cheap, Prices { home: 14, abroad: 54, duty: 32 }, cheap, dear]
+}
+
+test "a craze for salt in the last summer is proclaimed with its price and its duty" {
+  expect news_on(valley_7_in_summer(9))
+    == "Next summer, Quibble craves salt: its price rises to 15, and its duty to 9."
+  expect prices_on(valley_7_in_summer(10))
+    == [cheap, dear, Prices { home: 3, abroad: 15, duty: 9 }, dear]
+}
+
+test "a crackdown and a glut are proclaimed without figures" {
+  expect news_on(valley_7_in_summer(1))
+    == "Next summer, Quibble finds salt impertinent: its duty doubles."
+  expect news_on(valley_7_in_summer(6))
+    == "Next summer, Quibble finds silk rather last year: its price falls a third."
 }
 
 test "after ten summers she retires, and can start again" {
