@@ -176,12 +176,14 @@ fn valley_7_in_summer(summer: Int) -> Text { valley_7_after("wy\r".repeat(summer
 // The line below the status line, the map and the legend.
 fn news_on(screen: Str) -> Text { screen.lines()[grid.height + 2].trim() }
 
+fn figure(word: Str) -> u8 { u8(word.to_int() else panic("that isn't a number")) }
+
 // The table beside the foot of the map, which has a row for each good.
 fn prices_on(screen: Str) -> List<Prices> {
   Good.all.map(good => {
     words = screen.lines()[1 + grid.height - Good.all.size + Int(good)].words().list()
     expect words.has(good.name)
-    figures = words.last_items(3).map(word => u8(word.to_int() else panic("that isn't a price")))
+    figures = words.last_items(3).map(word => figure(word))
     Prices { home: figures[0], abroad: figures[1], duty: figures[2] }
   })
 }
@@ -208,6 +210,45 @@ test "a crackdown and a glut are proclaimed without figures" {
     == "Next summer, Quibble finds salt impertinent: its duty doubles."
   expect news_on(valley_7_in_summer(6))
     == "Next summer, Quibble finds silk rather last year: its price falls a third."
+}
+
+// The prices that a player expects next summer, if all that she knows is the usual ones and this
+// sentence.
+fn prices_promised_by(sentence: Str) -> List<Prices> {
+  good = Good.all.first_where(each => sentence.contains(each.name)) else panic("it names no good")
+  expect sentence.contains(if good is :wool | :amber { "Cavil" } else { "Quibble" })
+
+  var promised: List<Prices> = [cheap, dear, cheap, dear]
+  edit prices = promised[Int(good)]
+  if sentence.contains("its price rises by half") { prices.abroad += prices.abroad / 2 }
+  if sentence.contains("its price falls a third") { prices.abroad -= prices.abroad / 3 }
+  if sentence.contains("its duty doubles") { prices.duty *= 2 }
+  if figure_after(sentence, "its price rises to ") is some(price) { prices.abroad = price }
+  if figure_after(sentence, "its duty to ") is some(duty) { prices.duty = duty }
+  promised
+}
+
+fn figure_after(sentence: Str, lead: Str) -> u8? {
+  rest = try sentence.cut_text(lead).1
+  figure(rest.cut(' ').0.trim_chars(ascii_set(",.")))
+}
+
+test "every summer's prices and duties are just what she was told the summer before" {
+  var sentences = Set<Text>()
+  for seed in 0..12 {
+    var app = App { game: Game.in_valley(looped_valley(:clay), u32(seed)) }
+    var screen = press(edit app, "")
+    expect prices_on(screen) == [cheap, dear, cheap, dear]
+    while not app.game.is_last_summer() {
+      sentence = news_on(screen)
+      screen = press(edit app, "wy\r")
+      expect (sentence, prices_on(screen)) == (sentence, prices_promised_by(sentence))
+      sentences.add(sentence)
+    }
+  }
+
+  // These games have to meet every decree, including any kind that's added later.
+  expect sentences.size == Fuss.all.size * Good.all.size
 }
 
 test "after ten summers she retires, and can start again" {
