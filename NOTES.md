@@ -13,6 +13,7 @@ None.
 5. A bank gives way only for reasons that I can inspect: its bend, its soil and its roots. Roots
    never make it weaker, and the spring does just what its forecast showed.
 6. I never owe coins or days, and something that I'm refused costs me nothing.
+7. No price or duty differs from the usual one unless I was told so the summer before.
 
 ## Other rules that a player would notice
 The help page gives the rule for erosion and the days that things take.
@@ -36,7 +37,10 @@ The help page gives the rule for erosion and the days that things take.
   summer in the town of the kingdom that she was in. Unused days are lost.
 - **Markets.** A town sells only its own two goods, restocks each summer, and buys them back at the
   same price. Trading and storing take no days. A store holds any number of crates, and her pack ten.
-- **Decrees.** From the second summer, one good's price or duty is changed for that summer only. It's
-  proclaimed the summer before.
+- **Decrees.** From the second summer, a decree changes one good's price abroad, its duty or both,
+  for that summer only. It's proclaimed the summer before, in the name of the kingdom that imports the
+  good. A craze raises both, and is proclaimed with both figures. A crackdown doubles the duty, and a
+  glut takes a third off the price, to the nearest coin. Each starts from the usual figures, and a
+  changed duty is charged on both banks.
 - **The end.** A game lasts ten summers, and is scored by her purse. There's no spring after the
   tenth, and unsold goods count for nothing.

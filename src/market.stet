@@ -35,6 +35,9 @@ fn Prices.under(self, fuss: Fuss) -> Prices {
   }
 }
 
+// The prices of the decree's good, in the summer that it applies.
+pub fn Decree.prices(self) -> Prices { usual_prices(@good).under(@fuss) }
+
 pub data Market { prices: [Prices; good_count], for_sale: Load }
 
 pub fn Market.usual() -> Market {
@@ -49,7 +52,7 @@ pub fn Market.usual() -> Market {
 
 pub fn Market.under(decree: Decree) -> Market {
   var market = Market.usual()
-  market.prices[Int(decree.good)] = usual_prices(decree.good).under(decree.fuss)
+  market.prices[Int(decree.good)] = decree.prices()
   market
 }
 

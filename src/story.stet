@@ -58,8 +58,10 @@ pub fn prospect(outcome: Outcome) -> Text {
 
 pub fn proclamation(decree: Decree) -> Text {
   (kingdom, good) = (decree.good.maker.other().title, decree.good.name)
+  (price, duty) = (decree.prices().abroad, decree.prices().duty)
   match decree.fuss {
-    :craze => "Next summer, {kingdom}'s court must be seen with {good}: its price rises by half."
+    :craze =>
+      "Next summer, {kingdom} craves {good}: its price rises to {price}, and its duty to {duty}."
     :crackdown => "Next summer, {kingdom} finds {good} impertinent: its duty doubles."
     :glut => "Next summer, {kingdom} finds {good} rather last year: its price falls a third."
   }

@@ -220,7 +220,6 @@ fn prices_promised_by(sentence: Str) -> List<Prices> {
 
   var promised: List<Prices> = [cheap, dear, cheap, dear]
   edit prices = promised[Int(good)]
-  if sentence.contains("its price rises by half") { prices.abroad += prices.abroad / 2 }
   if sentence.contains("its price falls a third") { prices.abroad -= prices.abroad / 3 }
   if sentence.contains("its duty doubles") { prices.duty *= 2 }
   if figure_after(sentence, "its price rises to ") is some(price) { prices.abroad = price }
