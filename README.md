@@ -39,13 +39,16 @@ town pays 100 coins for the wool. Carrying it over would have cost 60 in duty.
 - A flood washes over the old bed, the ditches and the banks that give way, and nothing else.
   Whether a bank gives way follows from its bend, soil, roots and wear and the flood's height. More
   roots never bring down a bank that would have held.
+- Prices and duties are the usual ones in the first summer. After that they're set by the last
+  summer's decree alone, and nothing that you do during a summer changes them.
 - A move that's refused changes nothing.
 
 ## What's only tested
 - How a bank's bend and roots are measured, and how its wear builds up.
 - That the river takes the right one of the ways open to it, such as a ditch that's a shortcut.
 - That it never reaches the towns.
-- The prices, the decrees, and that the river pays much better than carrying does.
+- The usual prices, what each decree does to them, and that its proclamation tells you all of that.
+- That the river pays much better than carrying does.
 - The screen, the keys and undo. That includes showing you the right forecast: it's drawn from the
   same function that the spring is proved to follow.
 

@@ -60,6 +60,13 @@ pub type Game {
   claim every cell in @valley.river.course { @stores[cell.index()].is_empty() }
   claim @pack.total() <= pack_size
   claim @valley.river.covers(@at) or @valley.river.kingdom_at(@at) == some(@side)
+  // Nothing but last summer's decree changes a price or a duty.
+  claim @market.prices
+    == if @summer == 1 {
+      Market.usual().prices
+    } else {
+      Market.under(year_after(@seed, @summer - 1).1).prices
+    }
 
 pub fn Game.new(seed: u32) -> Game {
   var rng = random.new(seed)

@@ -2,16 +2,16 @@
 part of game
 
 // The seed fixes each flood and each decree, so nothing that the player does can change them.
-fn Game.next_year(self) -> (Flood, Decree) {
-  var rng = random.stream(@seed, @summer)
+fn year_after(seed: u32, summer: Summer) -> (Flood, Decree) {
+  var rng = random.stream(seed, summer)
   flood = landscape.draw_flood(edit rng)
   (flood, Decree.draw(edit rng))
 }
 
-pub fn Game.coming_flood(self) -> Flood { @next_year().0 }
+pub fn Game.coming_flood(self) -> Flood { year_after(@seed, @summer).0 }
 
 // A decree is proclaimed a summer ahead, which is in time to leave goods for the river.
-pub fn Game.coming_decree(self) -> Decree { @next_year().1 }
+pub fn Game.coming_decree(self) -> Decree { year_after(@seed, @summer).1 }
 
 pub fn Game.is_last_summer(self) -> Bool { @summer == last_summer }
 
@@ -23,6 +23,7 @@ pub fn Game.pass_winter(edit self, flood: Flood) {
   spec foreseen = (old @valley).spring(flood)
   claim identical(@valley, foreseen.after)
   claim @purse == old @purse
+  claim @market == Market.under(old @coming_decree())
   claim every cell: Cell {
     @stored_at(cell) == if foreseen.washes(cell) { Load {} } else { (old self).stored_at(cell) }
   }
