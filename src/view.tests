@@ -250,6 +250,30 @@ test "every summer's prices and duties are just what she was told the summer bef
   expect sentences.size == Fuss.all.size * Good.all.size
 }
 
+test "a store on Quibble's name shows whole while she walks, looks or reads a forecast" {
+  east = each(1..=5)
+  stored = "\rt\r" + "l".repeat(east) + "\rs\rj"
+  screen = valley_7_after(stored + "f".repeat(each(0..=3)) + each("", "x"))
+  expect glyph_at(screen, 10 + east, 0) == "[]"
+}
+
+test "a store on Cavil's name shows whole" {
+  screen = valley_7_after("\rl\r" + "j".repeat(17) + "l".repeat(6) + "\rs\rk")
+  expect screen.contains("21 coins")
+  expect glyph_at(screen, 16, 17) == "[]"
+}
+
+test "a town's name comes back when the store on it is emptied" {
+  top_row = valley_7_after("\rt\rl\rs\rj" + "k\rt\rj").lines()[1]
+  expect top_row.contains("⌂⌂ Quibble ") and not top_row.contains("[]")
+}
+
+test "the peddler and the cursor are drawn over a store and a town's name" {
+  expect glyph_at(valley_7_after("l"), 11, 0) == "@ "
+  expect glyph_at(valley_7_after("\rt\rl\rs\r"), 11, 0) == "@]"
+  expect glyph_at(valley_7_after("\rt\rl\rs\r" + each("x", "jxk")), 11, 0) == "><"
+}
+
 test "after ten summers she retires, and can start again" {
   var app = worn_app()
   expect press(edit app, "wy\r".repeat(9)).contains("your last summer")
