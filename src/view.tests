@@ -1,5 +1,6 @@
 // A Session runs the view with no terminal.
 import ./fixtures { looped_valley, valley_with_a_worn_neck }
+import ./grid { Cell }
 import ./market { Decree, Fuss, Prices }
 
 // The peddler starts at (10, 0), due north of the loop's neck.
@@ -272,6 +273,48 @@ test "the peddler and the cursor are drawn over a store and a town's name" {
   expect glyph_at(valley_7_after("l"), 11, 0) == "@ "
   expect glyph_at(valley_7_after("\rt\rl\rs\r"), 11, 0) == "@]"
   expect glyph_at(valley_7_after("\rt\rl\rs\r" + each("x", "jxk")), 11, 0) == "><"
+}
+
+// Each cell that holds goods has its mark, unless it's under the cursor.
+fn check_stores_are_marked(app: App, screen: Str) {
+  for cell in grid.all_cells() {
+    if app.game.stored_at(cell).is_empty() { continue }
+
+    mark = if app.mode is :surveying(survey) and survey.cursor == cell {
+      "><"
+    } else if app.game.at == cell {
+      "@]"
+    } else if app.forecast is some(flood) and app.shown_valley().spring(flood).washes(cell) {
+      "!!"
+    } else {
+      "[]"
+    }
+
+    expect glyph_at(screen, cell.x, cell.y) == mark
+  }
+}
+
+test "the map marks a store on any cell that can hold one" {
+  set_time_limit(120s)
+  var app = worn_app()
+  cell = Cell { x: each(0..grid.width), y: each(0..grid.height) }
+  app.game.buy(:wool)
+  while app.game.at.x != cell.x {
+    app.game.walk(if app.game.at.x < cell.x { :east } else { :west })
+  }
+
+  while app.game.at != cell { app.game.walk(:south) }
+  if app.game.is_wading() { return }
+
+  app.game.store(:wool)
+  (away, back) = if cell.y == 0 { ("j", "k") } else { ("k", "j") }
+
+  // She steps off it and reads each forecast. Then she looks at it, sketches a ditch there and
+  // reads them again.
+  for keys in ["", away, "f", "f", "f", "fx", back, "d", away, "f", "f", "f"] {
+    screen = press(edit app, keys)
+    check_stores_are_marked(app, screen)
+  }
 }
 
 test "after ten summers she retires, and can start again" {
