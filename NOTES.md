@@ -14,6 +14,7 @@ None.
    never make it weaker, and the spring does just what its forecast showed.
 6. I never owe coins or days, and something that I'm refused costs me nothing.
 7. No price or duty differs from the usual one unless I was told so the summer before.
+8. The map marks every cell where I have goods, except the one under the looking cursor.
 
 ## Other rules that a player would notice
 The help page gives the rule for erosion and the days that things take.
@@ -37,6 +38,8 @@ The help page gives the rule for erosion and the days that things take.
   summer in the town of the kingdom that she was in. Unused days are lost.
 - **Markets.** A town sells only its own two goods, restocks each summer, and buys them back at the
   same price. Trading and storing take no days. A store holds any number of crates, and her pack ten.
+- **Stores on the map.** A store shows as `[]`, as `@]` while she stands on it, and otherwise as `!!`
+  under a flood that would take it. It covers any letters of a town's name there until it's emptied.
 - **Decrees.** From the second summer, a decree changes one good's price abroad, its duty or both,
   for that summer only. It's proclaimed the summer before, in the name of the kingdom that imports the
   good. A craze raises both, and is proclaimed with both figures. A crackdown doubles the duty, and a

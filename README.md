@@ -49,8 +49,8 @@ town pays 100 coins for the wool. Carrying it over would have cost 60 in duty.
 - That it never reaches the towns.
 - The usual prices, what each decree does to them, and that its proclamation tells you all of that.
 - That the river pays much better than carrying does.
-- The screen, the keys and undo. That includes showing you the right forecast: it's drawn from the
-  same function that the spring is proved to follow.
+- The screen, the keys and undo. That includes marking every store on the map, and showing you the
+  right forecast: it's drawn from the same function that the spring is proved to follow.
 
 Coins and days can't go below zero, by their types, which are checked at run time where that isn't
 proved.

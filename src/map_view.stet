@@ -63,7 +63,7 @@ pub data Overlay { spring: Spring, front: Column }
 // The ground is drawn from `valley`, which may be a sketch.
 pub fn draw(edit frame: Frame, current: Game, valley: Valley, overlay: Overlay?, cursor: Cell?) {
   for cell in grid.all_cells() {
-    tile = tile_at(current, valley, cell, overlay)
+    tile = scenery_tile(valley, cell, overlay)
     frame.put(cell.x * 2, cell.y, tile.glyph, tile.style)
   }
 
@@ -73,30 +73,38 @@ pub fn draw(edit frame: Frame, current: Game, valley: Valley, overlay: Overlay?,
     frame.put(town.x * 2 + 2, town.y, " {kingdom.title} ", name_style)
   }
 
+  // Her goods are drawn after all the scenery and the names, so that none of that can hide them.
+  for cell in grid.all_cells() {
+    if current.stored_at(cell).is_empty() { continue }
+
+    tile = store_tile(valley, cell, overlay)
+    frame.put(cell.x * 2, cell.y, tile.glyph, tile.style)
+  }
+
   // She's drawn last, since she can walk behind a town's name.
   glyph = if current.stored_at(current.at).is_empty() { "@ " } else { "@]" }
   frame.put(current.at.x * 2, current.at.y, glyph, peddler_style)
   if cursor is some(cell) { frame.put(cell.x * 2, cell.y, "><", cursor_style) }
 }
 
-fn tile_at(current: Game, valley: Valley, cell: Cell, overlay: Overlay?) -> Tile {
+fn scenery_tile(valley: Valley, cell: Cell, overlay: Overlay?) -> Tile {
   if Kingdom.all.any(kingdom => cell == game.town(kingdom)) {
     return Tile { glyph: "⌂⌂", style: town_style }
   }
 
-  has_store = not current.stored_at(cell).is_empty()
-  if overlay is some(Overlay { spring, front })
-      and cell.x <= front
-      and forecast_tile(valley, cell, spring) is some(tile) {
-    if not has_store { return tile }
-    return if spring.washes(cell) {
-      Tile { glyph: "!!", style: town_style }
-    } else {
-      Tile { ..tile, glyph: "[]" }
-    }
-  }
+  spring = spring_over(cell, overlay) else return ground_tile(valley, cell)
+  forecast_tile(valley, cell, spring) else ground_tile(valley, cell)
+}
 
-  if has_store { Tile { glyph: "[]", style: store_style } } else { ground_tile(valley, cell) }
+fn store_tile(valley: Valley, cell: Cell, overlay: Overlay?) -> Tile {
+  spring = spring_over(cell, overlay) else return Tile { glyph: "[]", style: store_style }
+  if spring.washes(cell) { return Tile { glyph: "!!", style: town_style } }
+  Tile { glyph: "[]", style: forecast_tile(valley, cell, spring)?.style else store_style }
+}
+
+// Returns none unless there's an overlay, and it has reached this cell.
+fn spring_over(cell: Cell, overlay: Overlay?) -> read Spring? {
+  if overlay is some(Overlay { spring, front }) and cell.x <= front { spring } else { none }
 }
 
 // Returns none for ground that stays dry and in the same kingdom.

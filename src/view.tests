@@ -347,6 +347,15 @@ test "the flood sweeps in from the west, can't be undone as it does, and ends by
   expect screens[60].contains("Summer 2/") and not screens[60].contains("$$")
 }
 
+test "a store stays marked as the flood sweeps up to it and over it" {
+  var app = worn_app()
+  _ = press(edit app, "\rt\rjjjjjj\rs\rkwy")
+  for front in 0..grid.width {
+    app.mode = :flooding(front)
+    expect glyph_at(press(edit app, ""), 10, 6) == if front < 10 { "[]" } else { "!!" }
+  }
+}
+
 test "the help fits on the screen" {
   page = screen_after("?")
   expect page.contains("Let the River Carry It")
