@@ -40,6 +40,7 @@ The help page gives the rule for erosion and the days that things take.
   same price. Trading and storing take no days. A store holds any number of crates, and her pack ten.
 - **Stores on the map.** A store shows as `[]`, as `@]` while she stands on it, and otherwise as `!!`
   under a flood that would take it. It covers any letters of a town's name there until it's emptied.
+  A dialog hides the part of the map behind it, marks included, while it's open.
 - **Decrees.** From the second summer, a decree changes one good's price abroad, its duty or both,
   for that summer only. It's proclaimed the summer before, in the name of the kingdom that imports the
   good. A craze raises both, and is proclaimed with both figures. A crackdown doubles the duty, and a

@@ -39,7 +39,7 @@ town pays 100 coins for the wool. Carrying it over would have cost 60 in duty.
 - A flood washes over the old bed, the ditches and the banks that give way, and nothing else.
   Whether a bank gives way follows from its bend, soil, roots and wear and the flood's height. More
   roots never bring down a bank that would have held.
-- Prices and duties are the usual ones in the first summer. After that they're set by the last
+- Prices and duties are the usual ones in the first summer. After that they're set by the previous
   summer's decree alone, and nothing that you do during a summer changes them.
 - A move that's refused changes nothing.
 
