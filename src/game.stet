@@ -87,12 +87,13 @@ pub fn Game.is_wading(self) -> Bool { @valley.river.covers(@at) }
 pub fn Game.walk(edit self, direction: Direction) {
   claim succeeds
     == old (@at.toward(direction) is some(next)
-      and @days >= (if @valley.river.covers(next) { wading_days } else { walking_days })
+      and @days >= (if @valley.river.covers(next) { 3 } else { 1 })
       and (@valley.river.kingdom_at(next) != some(@side.other())
         or @purse >= @market.duty_on(@pack)))
   claim if fails { identical(self, old self) }
   claim if succeeds {
-    some(@at) == (old @at).toward(direction) and @days < old @days
+    some(@at) == (old @at).toward(direction)
+      and @days == old @days - if @is_wading() { 3 } else { 1 }
   }
 
   claim @purse == old @purse - if @side == old @side { 0 } else { @market.duty_on(@pack) }

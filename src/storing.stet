@@ -35,7 +35,5 @@ spec fn has_stored(before: Game, after: Game, good: Good, crates: Int) -> Bool {
     and (every cell: Cell {
       cell == before.at or after.stored_at(cell) == before.stored_at(cell)
     })
-    and identical(after.valley, before.valley)
-    and (after.at, after.side, after.days, after.purse)
-      == (before.at, before.side, before.days, before.purse)
+    and identical(after, Game { ..before, pack: after.pack, stores: after.stores })
 }
