@@ -51,6 +51,12 @@ pub fn Market.usual() -> Market {
 }
 
 pub fn Market.under(decree: Decree) -> Market {
+  // Whatever the decree, the stalls are full, and the goods that it doesn't name are left alone.
+  claim result.for_sale.crates == [40, 12, 40, 12]
+  claim every good: Good {
+    result.prices_of(good) == if good == decree.good { decree.prices() } else { usual_prices(good) }
+  }
+
   var market = Market.usual()
   market.prices[Int(decree.good)] = decree.prices()
   market

@@ -13,7 +13,11 @@ pub fn Game.coming_flood(self) -> Flood { year_after(@seed, @summer).0 }
 // A decree is proclaimed a summer ahead, which is in time to leave goods for the river.
 pub fn Game.coming_decree(self) -> Decree { year_after(@seed, @summer).1 }
 
-pub fn Game.is_last_summer(self) -> Bool { @summer == last_summer }
+pub fn Game.is_last_summer(self) -> Bool {
+  claim result == (@summer == 10)
+
+  @summer == last_summer
+}
 
 // She camps where she is, and the next summer begins. If the water takes her camp, she loses her
 // pack and swims for the town of the kingdom that she was in.
@@ -22,7 +26,8 @@ pub fn Game.pass_winter(edit self, flood: Flood) {
 
   spec foreseen = (old @valley).spring(flood)
   claim identical(@valley, foreseen.after)
-  claim @purse == old @purse
+  claim @purse == old @purse and @seed == old @seed
+  claim @summer == old @summer + 1 and @days == 100
   claim @market == Market.under(old @coming_decree())
   claim every cell: Cell {
     @stored_at(cell) == if foreseen.washes(cell) { Load {} } else { (old self).stored_at(cell) }

@@ -13,6 +13,7 @@ pub fn Game.buy(edit self, good: Good) {
   claim if fails { identical(self, old self) }
   claim if succeeds {
     goods.differs_by(old @pack, @pack, good, 1)
+      and goods.differs_by(old @market.for_sale, @market.for_sale, good, -1)
       and @purse == old @purse - (old @market).prices_of(good).home
   }
 
@@ -31,11 +32,15 @@ pub fn Game.buy(edit self, good: Good) {
 }
 
 pub fn Game.sell(edit self, good: Good) {
+  spec prices = (old @market).prices_of(good)
+  spec is_local = good.maker == old @side
+  spec restocked = if is_local { 1 } else { 0 }
   claim succeeds == old (@is_in_town() and @pack.count(good) > 0)
   claim if fails { identical(self, old self) }
   claim if succeeds {
     goods.differs_by(old @pack, @pack, good, -1)
-      and @purse == old @purse + (old @market).price_in(good, @side)
+      and goods.differs_by(old @market.for_sale, @market.for_sale, good, restocked)
+      and @purse == old @purse + if is_local { prices.home } else { prices.abroad }
   }
 
   claim identical(self, Game { ..old self, pack: @pack, purse: @purse, market: @market })
