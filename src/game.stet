@@ -56,6 +56,8 @@ pub type Game {
   pub readonly market: Market,
   stores: [Load; cell_count] = [Load {}; cell_count],
 }
+  // The towns stand on the walls, so the river never reaches them.
+  claim @valley.is_walled()
   // Nothing is stored on the border, so every crate on the ground is in one kingdom.
   claim every cell in @valley.river.course { @stores[cell.index()].is_empty() }
   claim @pack.total() <= pack_size
@@ -74,11 +76,18 @@ pub fn Game.new(seed: u32) -> Game {
 }
 
 pub fn Game.in_valley(take valley: Valley, seed: u32 = 0) -> Game {
-  proof if not valley.river.covers(town(:quibble)) {
-    river.each_kingdom_has_its_edge(valley.river, town(:quibble))
-  }
+  proved require valley.is_walled()
 
+  proof river.each_kingdom_has_its_edge(valley.river, town(:quibble))
   Game { seed, valley, at: town(:quibble), side: :quibble, market: Market.usual() }
+}
+
+// In every summer, whatever she has dug, each town is in its own kingdom and no flood wets it.
+pub proof fn the_towns_are_safe(game: Game, kingdom: Kingdom, flood: Flood) {
+  claim game.valley.river.kingdom_at(town(kingdom)) == some(kingdom)
+  claim if game.valley.spring(flood) returns spring { not spring.washes(town(kingdom)) }
+
+  river.each_kingdom_has_its_edge(game.valley.river, town(kingdom))
 }
 
 pub fn Game.is_wading(self) -> Bool { @valley.river.covers(@at) }

@@ -15,9 +15,16 @@ const soil_patches = 40
 const patch_soils: List<Soil> = [:sand, :loam, :loam, :loam, :clay]
 
 pub fn new_valley(edit rng: Rng) -> Valley {
+  claim result.is_walled()
+
   loop {
     var valley = Valley { river: waves(edit rng), plots: patchwork(edit rng) }
-    for _ in 0..floods_before_play { valley = valley.spring(draw_flood(edit rng)).after }
+    for _ in 0..floods_before_play {
+      invariant valley.is_walled()
+
+      valley = valley.spring(draw_flood(edit rng)).after
+    }
+
     if valley.river.course.size >= min_river_length { return valley }
   }
 }
@@ -32,6 +39,8 @@ pub fn draw_flood(edit rng: Rng) -> Flood {
 }
 
 fn waves(edit rng: Rng) -> River {
+  claim every cell in result.course { 0 < cell.y < height - 1 }
+
   middle = height / 2
   var at = Cell { x: 0, y: middle }, heads_north = rng.chance(0.5)
   var course: List<Cell> = [at]
@@ -56,6 +65,10 @@ fn waves(edit rng: Rng) -> River {
 
 // Each cell has the soil of the nearest patch, and rock walls the valley in.
 fn patchwork(edit rng: Rng) -> [Plot; cell_count] {
+  claim every cell: Cell {
+    if cell.y == 0 or cell.y == height - 1 { result[cell.index()] == Plot { soil: :rock } }
+  }
+
   var patches = List<(Cell, Soil)>()
   for _ in 0..soil_patches {
     center = Cell.at_index(rng.below(cell_count))

@@ -49,9 +49,7 @@ pub fn Game.pass_winter(edit self, flood: Flood) {
   } else {
     @at = town(@side)
     @pack = Load {}
-    proof if not spring.after.river.covers(@at) {
-      river.each_kingdom_has_its_edge(spring.after.river, @at)
-    }
+    proof river.each_kingdom_has_its_edge(spring.after.river, @at)
   }
 
   @valley = spring.after

@@ -1,7 +1,7 @@
 // The floodplain: its river and its ground, and what a spring flood does to them.
 import ./bends
 import ./erosion { Bank, Flood, Soil }
-import ./grid { Cell, cell_count }
+import ./grid { Cell, cell_count, height }
 import ./river { Kingdom, River }
 import ./routing { Spread, Water }
 
@@ -31,6 +31,15 @@ table a_year_on(cover: Cover) -> Cover {
 pub data Valley { river: River, plots: [Plot; cell_count] }
 
 pub fn Valley.plot(self, cell: Cell) -> Plot { @plots[cell.index()] }
+
+// The north and south edges are dry rock, with no ditch to let the water in.
+pub spec fn Valley.is_walled(self) -> Bool {
+  every cell: Cell {
+    if cell.y == 0 or cell.y == height - 1 {
+      @plot(cell).soil == :rock and @plot(cell).cover != :ditch and not @river.covers(cell)
+    }
+  }
+}
 
 pub fn Valley.roots_at(self, cell: Cell) -> u8 {
   var roots = @plot(cell).own_roots()
@@ -79,6 +88,8 @@ pub fn Valley.spring(self, flood: Flood) -> Spring {
         or @plot(cell).cover == :ditch
         or (@bank_at(cell) is some(bank) and bank.gives_way(flood)))
   }
+
+  claim if @is_walled() { result.after.is_walled() }
 
   var spread: Spread = [none; cell_count]
   for index in 0..cell_count { spread[index] = @water_at(Cell.at_index(index), flood) }
