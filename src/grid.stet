@@ -45,6 +45,11 @@ pub fn Cell.neighbors(self) -> List<Cell> {
 // Whether two cells share a side.
 pub fn Cell.touches(self, other: Cell) -> Bool { (@x - other.x).abs() + (@y - other.y).abs() == 1 }
 
+// Whether two cells share a side or a corner.
+pub spec fn Cell.meets(self, other: Cell) -> Bool {
+  max((@x - other.x).abs(), (@y - other.y).abs()) == 1
+}
+
 pub fn all_cells() -> List<Cell> { List.filled_by(cell_count, index => Cell.at_index(index)) }
 
 expect Cell { x: 1, y: 1 }.touches(Cell { x: 1, y: 2 })

@@ -1,7 +1,7 @@
 // The river's channel, and the border that it makes.
 part proofs/river
 
-import ./grid { Cell, Row, height, width }
+import ./grid { Cell, Direction, Row, height, width }
 
 // Quibble is north of the river, and Cavil is south of it.
 pub table Kingdom | title: Str {
@@ -17,8 +17,9 @@ pub fn Kingdom.other(self) -> Kingdom {
 pub type River { pub readonly course: List<Cell> }
   claim is_channel(@course)
 
-// A channel runs from the west edge to the east edge with no gap. It never meets or runs alongside
-// itself, so it has no forks or islands.
+// A channel runs from the west edge to the east edge with no gap. It never crosses or runs
+// alongside itself, so it has no forks. It may meet itself at a corner, and the land that it shuts
+// in there can only be reached by wading.
 pub spec fn is_channel(course: [Cell]) -> Bool {
   course.size > 0
     and course[0].x == 0
@@ -54,7 +55,7 @@ pub fn River.covers(self, cell: Cell) -> Bool { @course.has(cell) }
 // Returns none for a cell of the channel, since the border runs down its middle.
 pub fn River.kingdom_at(self, cell: Cell) -> Kingdom? {
   claim (result is none) == @course.has(cell)
-  claim if result is some(kingdom) { (kingdom == :cavil) == lies_south(@course, cell) }
+  claim if result is some(kingdom) { (kingdom == :cavil) == lies_south(@course, cell.x, cell.y) }
 
   if @covers(cell) { return none }
 
@@ -63,7 +64,8 @@ pub fn River.kingdom_at(self, cell: Cell) -> Kingdom? {
   mouth = @course[@course.size - 1]
   var is_south = cell.x == mouth.x and mouth.y < cell.y
   for i in 1..@course.size {
-    invariant is_south == (leaves_north_of(@course, cell) != crosses_oddly(@course, cell, i - 1))
+    invariant is_south
+      == (ends_north_of(@course, cell.x, cell.y) != crosses_oddly(@course, cell.x, cell.y, i - 1))
 
     if crosses_north_of(cell, @course[i - 1], @course[i]) { is_south = not is_south }
   }
@@ -75,34 +77,34 @@ fn crosses_north_of(cell: Cell, from: Cell, to: Cell) -> Bool {
   from.y < cell.y and (from.x <= cell.x) != (to.x <= cell.x)
 }
 
-// Whether the first `steps` steps of the course cross the line north of `cell` an odd number of
-// times.
-spec fn crosses_oddly(course: [Cell], cell: Cell, steps: Int) -> Bool {
+// Whether the northeast corner of the cell at (x, y) is on Cavil's side. The border runs through
+// the middles of cells, so every corner is on one side of it. Those on the west edge have an x
+// of -1.
+spec fn lies_south(course: [Cell], x: Int, y: Int) -> Bool {
+  ends_north_of(course, x, y) != crosses_oddly(course, x, y, course.size - 1)
+}
+
+// Whether the river enters or leaves the map due north of this corner.
+spec fn ends_north_of(course: [Cell], x: Int, y: Int) -> Bool {
+  course.size > 0
+    and ((x == -1 and course[0].y < y) or (x == width - 1 and course[course.size - 1].y < y))
+}
+
+// Whether an odd number of the course's first `steps` steps pass due north of this corner.
+spec fn crosses_oddly(course: [Cell], x: Int, y: Int, steps: Int) -> Bool {
   if steps <= 0 or steps >= course.size { return false }
-  crosses_oddly(course, cell, steps - 1) != crosses_north_of(cell, course[steps - 1], course[steps])
+  (from, to) = (course[steps - 1], course[steps])
+  crosses_oddly(course, x, y, steps - 1) != (from.y < y and (from.x <= x) != (to.x <= x))
 }
 
-spec fn leaves_north_of(course: [Cell], cell: Cell) -> Bool {
-  course.last() is some(mouth) and mouth.x == cell.x and mouth.y < cell.y
-}
-
-spec fn lies_south(course: [Cell], cell: Cell) -> Bool {
-  leaves_north_of(course, cell) != crosses_oddly(course, cell, course.size - 1)
-}
-
-// Nobody can walk from one kingdom into the other on dry ground.
+// Nobody can walk from one kingdom into the other on dry ground. Cells that only meet at a corner
+// count too, so land that the channel shuts in is in the kingdom that it meets there.
 pub proof fn dry_neighbors_share_a_kingdom(river: River, a: Cell, b: Cell) {
-  require a.touches(b), not river.covers(a), not river.covers(b)
+  require a.meets(b), not river.covers(a), not river.covers(b)
   claim river.kingdom_at(a) == river.kingdom_at(b)
 
-  steps = river.course.size - 1
-  if a.x == b.x {
-    same_column(river.course, a, b, steps)
-  } else if a.x < b.x {
-    same_row(river.course, a, b, steps)
-  } else {
-    same_row(river.course, b, a, steps)
-  }
+  dry_corners(river.course, a)
+  dry_corners(river.course, b)
 }
 
 // Both kingdoms are always there: Quibble has the north edge, and Cavil has the south edge.
@@ -111,6 +113,36 @@ pub proof fn each_kingdom_has_its_edge(river: River, cell: Cell) {
   claim if cell.y == 0 { river.kingdom_at(cell) == :quibble }
   claim if cell.y == height - 1 { river.kingdom_at(cell) == :cavil }
 
-  if cell.y == 0 { north_edge(river.course, cell, river.course.size - 1) }
-  if cell.y == height - 1 { south_edge(river.course, cell, river.course.size - 1) }
+  dry_corners(river.course, cell)
+  edges(river.course, cell.x, river.course.size - 1)
+}
+
+// The whole river is the border. However it winds, Quibble is on the left of each step downstream,
+// and Cavil is on the right.
+pub proof fn each_kingdom_has_its_bank(river: River, step: Int, water: Cell, bank: Cell) {
+  require 0 < step < river.course.size, not river.covers(bank)
+  require water == river.course[step - 1] or water == river.course[step]
+
+  spec flow = heading(river.course, step)
+  spec offset = (bank.x - water.x, bank.y - water.y)
+  claim if offset == (flow.dy, -flow.dx) { river.kingdom_at(bank) == :quibble }
+  claim if offset == (-flow.dy, flow.dx) { river.kingdom_at(bank) == :cavil }
+
+  divides_all_along(river.course, step)
+  dry_corners(river.course, bank)
+}
+
+// The way that the river flows into the cell at this index. It enters and leaves the map eastward.
+spec fn heading(course: [Cell], index: Int) -> Direction {
+  if index <= 0 or index >= course.size { return :east }
+  (from, to) = (course[index - 1], course[index])
+  if to.x > from.x {
+    :east
+  } else if to.x < from.x {
+    :west
+  } else if to.y > from.y {
+    :south
+  } else {
+    :north
+  }
 }
