@@ -23,6 +23,8 @@ The help page gives the rule for erosion and the days that things take.
 - **The channel.** After a flood the river takes the way across the wet ground with the least drag:
   1 for each bank that gave way, 12 for each cell of its old bed and 13 for each ditch. So it swings
   out into fallen banks, and takes a ditch only as a shortcut.
+- **Land that's shut in.** The channel can meet itself at a corner, and so shut in some dry land. She
+  has to wade to it. It's in the kingdom that it meets at that corner, so there's no duty from there.
 - **Washed ground.** Goods are lost on any ground that the flood covers, even if the channel settles
   elsewhere. Every ditch fills, joined to the river or not, and stays a ditch until the river takes it.
 - **Banks.** A bank is a dry cell that meets the channel at a side or a corner. It gives way only in

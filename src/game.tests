@@ -109,6 +109,22 @@ test "an empty pack crosses free, even with an empty purse" {
   expect game.side == :cavil
 }
 
+// The channel runs along all four sides of this cell in valley 7, which meets Cavil at a corner.
+const shut_in = Cell { x: 3, y: 9 }
+
+test "wading to land that the channel shuts in costs duty only from the other kingdom" {
+  var game = Game.new(7)
+  expect shut_in.neighbors().all(cell => game.valley.river.covers(cell))
+  game.buy(:wool)
+  game.walk_far(:west, 7)
+  game.walk_far(:south, 9)
+  expect game.at == shut_in and game.side == :cavil and game.purse == 27 - 6
+
+  game.walk(:south)
+  game.walk(:west)
+  expect not game.is_wading() and game.side == :cavil and game.purse == 27 - 6
+}
+
 test "crates stay where she stores them, until she fetches them" {
   var game = looped_game()
   game.buy_many(:wool, 3)

@@ -6,12 +6,15 @@ import ./grid { Cell, Direction }
 import ./river { Kingdom }
 import ./valley { Valley }
 
-// All the dry land that can be walked to from `start`.
+// All the dry land that's joined to `start` by sides or corners. The corners let it reach the land
+// that the channel shuts in.
 fn land_around(valley: Valley, start: Cell) -> Set<Cell> {
   var land = Set.of([start]), waiting: List<Cell> = [start]
   while waiting.pop() is some(cell) {
-    for next in cell.neighbors() {
-      if not valley.river.course.has(next) and not land.has(next) {
+    for x in max(cell.x - 1, 0)..min(cell.x + 2, grid.width) {
+      for y in max(cell.y - 1, 0)..min(cell.y + 2, grid.height) {
+        next = Cell { x, y }
+        if land.has(next) or valley.river.course.has(next) { continue }
         land.add(next)
         waiting.push(next)
       }
@@ -25,8 +28,25 @@ fn check_border(valley: Valley) {
   for kingdom in Kingdom.all {
     land = land_around(valley, town(kingdom))
     expect not land.has(town(kingdom.other()))
-    expect land.all(cell => valley.river.kingdom_at(cell) == kingdom)
+    expect grid.all_cells()
+      .all(cell => land.has(cell) == (valley.river.kingdom_at(cell) == kingdom))
   }
+}
+
+test "land that the channel shuts in is in the kingdom that it meets at a corner" {
+  var owners = Set<Kingdom?>()
+  for seed in 0..30 {
+    valley = Game.new(u32(seed)).valley
+    check_border(valley)
+    for cell in grid.all_cells() {
+      if cell.neighbors().all(next => valley.river.covers(next)) {
+        owners.add(valley.river.kingdom_at(cell))
+      }
+    }
+  }
+
+  // These valleys have to have such land on both banks.
+  expect owners.has(:quibble) and owners.has(:cavil)
 }
 
 // Where each crate ought to be, and how many coins she ought to have.
