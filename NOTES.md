@@ -30,6 +30,12 @@ The help page gives the rule for erosion and the days that things take.
 - **Banks.** A bank is a dry cell that meets the channel at a side or a corner. It gives way only in
   a flood that adds to its wear, and the inside of a bend can mend. One that gave way stays fully
   worn. Ground that's no longer a bank loses its wear, and an old bed becomes sand.
+- **Bends.** The river's swing at a cell of the channel is the way that it came in the three steps up
+  to that cell, less the way that it goes in the next three, in columns and rows. Off the map it runs
+  due east. Each cell pushes on its banks with the swing of the cell before it. A bank at its side
+  takes the part of that swing that points at it. A bank at its corner takes three quarters of both
+  parts together, rounded toward 0, and only if the two cells between them are dry. A bank's bend is
+  the hardest push on it, kept between -2 and 4.
 - **Willows** add 4, then 6, then 8 to their own cell's strength as they grow, and half of that to
   the four cells beside it. They cost no coins, can't be dug up, and are lost if their bank gives way.
 - **Digging** takes 4 days in sand, 7 in loam and 11 in clay. Rock can't be dug or planted.
