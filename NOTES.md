@@ -29,7 +29,8 @@ The help page gives the rule for erosion and the days that things take.
   elsewhere. Every ditch fills, joined to the river or not, and stays a ditch until the river takes it.
 - **Banks.** A bank is a dry cell that meets the channel at a side or a corner. It gives way only in
   a flood that adds to its wear, and the inside of a bend can mend. One that gave way stays fully
-  worn. Ground that's no longer a bank loses its wear, and an old bed becomes sand.
+  worn, with wear equal to its soil's strength: 5 for sand, 8 for loam and 12 for clay. Ground that's
+  no longer a bank loses its wear, and an old bed becomes sand.
 - **Bends.** The river's swing at a cell of the channel is the way that it came in the three steps up
   to that cell, less the way that it goes in the next three, in columns and rows. Off the map it runs
   due east. Each cell pushes on its banks with the swing of the cell before it. A bank at its side

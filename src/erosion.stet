@@ -40,6 +40,13 @@ pub fn Bank.gives_way(self, flood: Flood) -> Bool {
 
 // A bank that has given way stays broken, so it goes again at the next scour unless roots bind it.
 pub fn Bank.wear_after(self, flood: Flood) -> Size {
+  claim result
+    == if @soil.strength is some(full) {
+      if @gives_way(flood) { Int(full) } else { max(@wear + @bend + flood.surge, 0) }
+    } else {
+      0
+    }
+
   soil = @soil.strength else return 0
   if @gives_way(flood) { Size(soil) } else { max(@wear + @scour(flood), 0) }
 }

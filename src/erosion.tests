@@ -27,3 +27,8 @@ test "slack water mends a worn bank" {
 test "a bank that gave way is left as worn as its soil can be" {
   expect Bank { bend: 4, soil: :sand, roots: 2, wear: 6 }.wear_after(:high) == 5
 }
+
+test "soils and floods have the figures that NOTES.md and the help give" {
+  expect Soil.all.map(soil => soil.strength) == [5, 8, 12, none]
+  expect Flood.all.map(flood => flood.surge) == [0, 1, 3]
+}

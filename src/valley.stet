@@ -1,7 +1,7 @@
 // The floodplain: its river and its ground, and what a spring flood does to them.
 import ./bends
 import ./erosion { Bank, Flood, Soil }
-import ./grid { Cell, cell_count, height }
+import ./grid { Cell, Direction, cell_count, height }
 import ./river { Kingdom, River }
 import ./routing { Spread, Water }
 
@@ -42,13 +42,41 @@ pub spec fn Valley.is_walled(self) -> Bool {
 }
 
 pub fn Valley.roots_at(self, cell: Cell) -> u8 {
+  claim result
+    == @willow_at(cell)
+      + (
+        @willow_at(cell.toward(:east)) + @willow_at(cell.toward(:south))
+          + @willow_at(cell.toward(:north)) + @willow_at(cell.toward(:west))
+      ) / 2
+
   var roots = @plot(cell).own_roots()
-  for neighbor in cell.neighbors() { roots += @plot(neighbor).own_roots() / 2 }
+  for way in Direction.all {
+    if cell.toward(way) is some(neighbor) { roots += @plot(neighbor).own_roots() / 2 }
+  }
+
   roots
+}
+
+// What a willow adds to its own cell, as NOTES.md has it. There's none off the map.
+spec fn Valley.willow_at(self, place: Cell?) -> Int {
+  cell = place else return 0
+  match @plot(cell).cover {
+    :willow(:sapling) => 4
+    :willow(:young) => 6
+    :willow(:grown) => 8
+    :grass | :ditch => 0
+  }
 }
 
 // Returns none unless the cell is dry and beside the channel.
 pub fn Valley.bank_at(self, cell: Cell) -> Bank? {
+  claim result?.bend == bends.bend_at(@river, cell)
+  claim if result is some(bank) {
+    bank.soil == @plot(cell).soil
+      and bank.wear == @plot(cell).wear
+      and bank.roots == @roots_at(cell)
+  }
+
   plot = @plot(cell)
   Bank {
     bend: try bends.bend_at(@river, cell),
@@ -89,6 +117,15 @@ pub fn Valley.spring(self, flood: Flood) -> Spring {
         or (@bank_at(cell) is some(bank) and bank.gives_way(flood)))
   }
 
+  claim every cell: Cell {
+    after = result.after.plot(cell)
+    if @river.covers(cell) or result.after.river.covers(cell) {
+      after == Plot { soil: :sand, wear: 0, cover: :grass }
+    } else {
+      has_weathered(@plot(cell), after, @bank_at(cell), flood)
+    }
+  }
+
   claim if @is_walled() { result.after.is_walled() }
 
   var spread: Spread = [none; cell_count]
@@ -116,5 +153,38 @@ fn Valley.plot_after(self, cell: Cell, flood: Flood, new_river: River) -> Plot {
     ..plot,
     wear: bank.wear_after(flood),
     cover: if is_uprooted { :grass } else { a_year_on(plot.cover) },
+  }
+}
+
+// What a spring does to ground that's in neither the old channel nor the new one.
+spec fn has_weathered(before: Plot, after: Plot, bank: Bank?, flood: Flood) -> Bool {
+  gave_way = bank is some(worn) and worn.gives_way(flood)
+  after.soil == before.soil
+    and after.wear == (if bank is some(worn) { worn.wear_after(flood) } else { 0 })
+    and match before.cover {
+      :grass | :ditch => after.cover == before.cover
+      :willow(_) if gave_way => after.cover == :grass
+      :willow(:sapling) => after.cover == :willow(:young)
+      :willow(_) => after.cover == :willow(:grown)
+    }
+}
+
+// Wherever she plants a willow, the next flood takes no cell that it would have spared.
+pub proof fn a_willow_does_no_harm(bare: Valley, planted: Valley, flood: Flood, cell: Cell) {
+  require identical(planted.river, bare.river)
+  require every other: Cell {
+    (was, now) = (bare.plot(other), planted.plot(other))
+    now == was or (now.cover is :willow(_) and was == Plot { ..now, cover: :grass })
+  }
+
+  claim if bare.spring(flood) returns without {
+    if planted.spring(flood) returns spring { without.washes(cell) or not spring.washes(cell) }
+  }
+
+  prove every place: Cell? { planted.willow_at(place) >= bare.willow_at(place) }
+  prove planted.roots_at(cell) >= bare.roots_at(cell)
+
+  if bare.bank_at(cell) is some(bank) and planted.bank_at(cell) is some(safer) {
+    erosion.a_safer_bank_holds(bank, flood, safer, flood)
   }
 }
