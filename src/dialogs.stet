@@ -29,13 +29,15 @@ fn goods_dialog(edit app: App, good: Good) {
 }
 
 fn camp_dialog(edit app: App) {
-  ui.dialog("camp", "Camp here until spring?", width: :fixed(70), gap: 1, () => {
+  ui.dialog("camp", "Camp here until spring?", width: :fixed(74), gap: 1, () => {
     ui.column(() => {
       ui.label("Your crates, if the flood is")
       for flood in Flood.all {
         outcome = app.game.outcome(app.game.valley.spring(flood))
         is_bad = outcome.must_swim or not outcome.lost.is_empty()
-        ui.label("  {flood.name.pad_end(7)}{story.prospect(outcome)}", style: Style {
+
+        // A label would cut off the warning at the end of a long line.
+        ui.text("  {flood.name.pad_end(7)}{story.prospect(outcome)}", style: Style {
           color: if is_bad { :red } else { :usual },
         })
       }

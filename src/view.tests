@@ -88,6 +88,23 @@ test "before she camps she sees what's at stake, and afterward what happened" {
   expect told.contains("took 1")
 }
 
+test "the camp box warns of a swim, even with ten crates of each fate" {
+  first_trade = "\rt\rhhhhhjjjjjjjjdldldjjhwy\rjjjjjjjlllllllll\rs\rwy\r"
+  salt_by_the_town = "\rt\rk\rs\rj"
+  salt_to_the_neck = "\rt\r" + "h".repeat(7) + "k".repeat(12)
+  store_and_dig = "k\rs\rjdldld" + "j".repeat(12) + "l".repeat(5)
+  keys = first_trade + salt_by_the_town + salt_to_the_neck + store_and_dig + salt_to_the_neck
+  expect valley_7_after(keys + "w")
+    .contains("usual  10 over the border, 10 on the same side, 10 lost, you swim")
+}
+
+test "the spring's news fits on the screen, even with all the crates that a game makes" {
+  half = goods.Load { crates: [200, 60, 200, 60] }
+  var app = looped_app()
+  app.message = story.spring_news(:usual, game.Outcome { moved: half, lost: half, must_swim: true })
+  expect press(edit app, "").contains("You swam for town.")
+}
+
 test "ditches and willows show on the map, and in the panel" {
   expect screen_after("jd").contains("loam ditch") and screen_after("jdj").contains("══")
   expect screen_after("jp").contains("4, sapling willow") and screen_after("jpj").contains("ψ")
