@@ -117,6 +117,8 @@ pub fn App.end_summer(edit self) {
 }
 
 pub fn App.start_flood(edit self) {
+  claim identical(@game, old @game) and @forecast == some(@game.coming_flood())
+
   @mode = :flooding(0)
   @forecast = @game.coming_flood()
   @message = story.thaw
@@ -127,6 +129,8 @@ pub fn App.spread_flood(edit self, front: Column) {
 }
 
 pub fn App.finish_flood(edit self) {
+  claim game.has_wintered(old @game, old @game.valley.spring(@game.coming_flood()), @game)
+
   flood = @game.coming_flood()
   outcome = @game.outcome(@game.valley.spring(flood))
   @game.pass_winter(flood)

@@ -22,6 +22,8 @@ pub fn Load.total(self) -> Int {
 pub fn Load.is_empty(self) -> Bool { @total() == 0 }
 
 pub fn Load.plus(self, other: Load) -> Load {
+  claim every good: Good { result.count(good) == @count(good) + other.count(good) }
+
   var sum = self
   for index in 0..good_count { sum.crates[index] += other.crates[index] }
   sum

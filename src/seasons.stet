@@ -24,20 +24,10 @@ pub fn Game.is_last_summer(self) -> Bool {
 pub fn Game.pass_winter(edit self, flood: Flood) {
   require not @is_last_summer()
 
-  spec foreseen = (old @valley).spring(flood)
-  claim identical(@valley, foreseen.after)
+  claim has_wintered(old self, (old @valley).spring(flood), self)
   claim @purse == old @purse and @seed == old @seed
   claim @summer == old @summer + 1 and @days == 100
   claim @market == Market.under(old @coming_decree())
-  claim every cell: Cell {
-    @stored_at(cell) == if foreseen.washes(cell) { Load {} } else { (old self).stored_at(cell) }
-  }
-
-  claim if foreseen.fate(old @at) is some(kingdom) {
-    @at == old @at and @side == kingdom and @pack == old @pack
-  } else {
-    @at == town(old @side) and @side == old @side and @pack.is_empty()
-  }
 
   spring = @valley.spring(flood)
   for index in 0..cell_count {
@@ -58,6 +48,23 @@ pub fn Game.pass_winter(edit self, flood: Flood) {
   @days = summer_days
 }
 
+// Whether this spring leaves the valley, her stores and the peddler as they are in `after`. The
+// claims about forecasts take any such game for the next summer's.
+pub spec fn has_wintered(before: Game, spring: Spring, after: Game) -> Bool {
+  identical(after.valley, spring.after)
+    and (every cell: Cell {
+      after.stored_at(cell) == if spring.washes(cell) { Load {} } else { before.stored_at(cell) }
+    })
+    and if spring.fate(before.at) is some(kingdom) {
+      after.at == before.at and after.side == kingdom and after.pack == before.pack
+    } else {
+      after.at == town(before.side)
+        and after.at != before.at
+        and after.side == before.side
+        and after.pack.is_empty()
+    }
+}
+
 // What a spring does to her crates, both on the ground and in her pack.
 pub data Outcome {
   moved: Load = Load {},
@@ -67,8 +74,23 @@ pub data Outcome {
 }
 
 pub fn Game.outcome(self, spring: Spring) -> Outcome {
+  claim every after: Game {
+    if has_wintered(self, spring, after) {
+      result.must_swim == (after.at != @at)
+        and every good: Good { accounts_for(result, self, after, good, cell_count) }
+    }
+  }
+
   var outcome = Outcome { must_swim: spring.washes(@at) }
-  for cell in grid.all_cells() {
+  for index, cell in grid.all_cells() {
+    invariant outcome.must_swim == spring.washes(@at)
+    invariant every after: Game {
+      if has_wintered(self, spring, after) {
+        every good: Good { accounts_for(outcome, self, after, good, index) }
+      }
+    }
+
+    prove cell == Cell.at_index(index)
     load = if cell == @at { @stored_at(cell).plus(@pack) } else { @stored_at(cell) }
     if load.is_empty() { continue }
 
@@ -85,4 +107,32 @@ pub fn Game.outcome(self, spring: Spring) -> Outcome {
   }
 
   outcome
+}
+
+// Whether the outcome says where this good's crates are in the next summer, counting those on the
+// first `cells` cells.
+spec fn accounts_for(outcome: Outcome, before: Game, after: Game, good: Good, cells: Int) -> Bool {
+  (moved, stayed, lost) = stocktake(before, after, good, cells)
+  outcome.moved.count(good) == moved
+    and outcome.stayed.count(good) == stayed
+    and outcome.lost.count(good) == lost
+}
+
+// The crates that are in another kingdom than they were, that are in the same one, and that are
+// gone.
+spec fn stocktake(before: Game, after: Game, good: Good, cells: Int) -> (Int, Int, Int) {
+  if cells <= 0 or cells > cell_count { return (0, 0, 0) }
+  (moved, stayed, lost) = stocktake(before, after, good, cells - 1)
+  cell = Cell.at_index(cells - 1)
+  left = after.crates_on(cell, good)
+  gone = before.crates_on(cell, good) - left
+  if after.valley.river.kingdom_at(cell) == before.valley.river.kingdom_at(cell) {
+    (moved, stayed + left, lost + gone)
+  } else {
+    (moved + left, stayed, lost + gone)
+  }
+}
+
+spec fn Game.crates_on(self, cell: Cell, good: Good) -> Int {
+  @stored_at(cell).count(good) + if cell == @at { @pack.count(good) } else { 0 }
 }
