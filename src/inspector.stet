@@ -2,7 +2,7 @@
 import extra/term_ui as ui
 import extra/tui { Color, Style }
 import ./erosion { Bank, Flood }
-import ./game
+import ./game { Game }
 import ./goods { Load }
 import ./grid { Cell }
 import ./valley { Plot, Spring, Valley }
@@ -40,6 +40,23 @@ fn fate_words(valley: Valley, cell: Cell, spring: Spring) -> (Text, Color) {
     ("stays in {kingdom.title}", :usual)
   } else {
     ("passes to {kingdom.title}", :magenta)
+  }
+}
+
+// The panel's words are true of the summer that follows that flood.
+pub proof fn the_fates_come_true(before: Game, spring: Spring, after: Game, cell: Cell) {
+  require game.has_wintered(before, spring, after)
+
+  spec was = before.valley.river.kingdom_at(cell)
+  claim if fate_words(before.valley, cell, spring) returns (words, _) {
+    match after.valley.river.kingdom_at(cell) {
+      none => words == "in the channel"
+      some(_) if spring.washes(cell) => words
+        == if was is none { "floods, then dries" } else { "washed over" }
+      some(:quibble) => words
+        == if was == :quibble { "stays in Quibble" } else { "passes to Quibble" }
+      some(:cavil) => words == if was == :cavil { "stays in Cavil" } else { "passes to Cavil" }
+    }
   }
 }
 

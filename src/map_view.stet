@@ -134,3 +134,32 @@ fn ground_tile(valley: Valley, cell: Cell) -> Tile {
 
   Tile { glyph: texture(soil), style: ground }
 }
+
+// A forecast's marks mean what the legend says, of the summer that follows that flood.
+pub proof fn the_marks_come_true(before: Game, spring: Spring, after: Game, cell: Cell) {
+  require game.has_wintered(before, spring, after)
+
+  spec overlay = Overlay { spring, front: grid.width - 1 }
+  spec was = before.valley.river.kingdom_at(cell)
+  spec now = after.valley.river.kingdom_at(cell)
+  claim if scenery_tile(before.valley, cell, overlay) returns tile {
+    (tile.glyph == "~~") == (now is none)
+      and (tile.glyph == "::") == (spring.washes(cell) and now is not none)
+      and (tile.glyph == "$$") == (not spring.washes(cell) and now != was)
+  }
+
+  claim if store_tile(before.valley, cell, overlay) returns tile {
+    if tile.glyph == "!!" {
+      after.stored_at(cell).is_empty()
+    } else {
+      tile.glyph == "[]"
+        and after.stored_at(cell) == before.stored_at(cell)
+        and (tile.style == changing_style) == (now != was)
+    }
+  }
+
+  game.the_towns_are_safe(before, :quibble, :low)
+  game.the_towns_are_safe(before, :cavil, :low)
+  game.the_towns_are_safe(after, :quibble, :low)
+  game.the_towns_are_safe(after, :cavil, :low)
+}

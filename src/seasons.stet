@@ -30,6 +30,8 @@ pub fn Game.pass_winter(edit self, flood: Flood) {
   claim @market == Market.under(old @coming_decree())
 
   spring = @valley.spring(flood)
+  proof the_towns_are_safe(self, :quibble, flood)
+  proof the_towns_are_safe(self, :cavil, flood)
   for index in 0..cell_count {
     if spring.washes(Cell.at_index(index)) { @stores[index] = Load {} }
   }
@@ -52,16 +54,14 @@ pub fn Game.pass_winter(edit self, flood: Flood) {
 // claims about forecasts take any such game for the next summer's.
 pub spec fn has_wintered(before: Game, spring: Spring, after: Game) -> Bool {
   identical(after.valley, spring.after)
+    and (every kingdom: Kingdom { not spring.washes(town(kingdom)) })
     and (every cell: Cell {
       after.stored_at(cell) == if spring.washes(cell) { Load {} } else { before.stored_at(cell) }
     })
     and if spring.fate(before.at) is some(kingdom) {
       after.at == before.at and after.side == kingdom and after.pack == before.pack
     } else {
-      after.at == town(before.side)
-        and after.at != before.at
-        and after.side == before.side
-        and after.pack.is_empty()
+      after.at == town(before.side) and after.side == before.side and after.pack.is_empty()
     }
 }
 

@@ -84,6 +84,21 @@ fn main_screen(edit app: App) {
 }
 
 fn map_and_panels(app: App) {
+  // The map and the panel forecast the valley that she'll winter in, or her sketch while she looks.
+  spec subject = if app.mode is :surveying(survey) { survey.sketch } else { app.game.valley }
+  claim before inspector.show_fates(shown, _) { identical(shown, subject) }
+  claim before map_view.draw(_, current, shown, overlay, _) {
+    identical(current, app.game)
+      and identical(shown, subject)
+      and if app.forecast is some(flood) {
+        overlay is some(drawn)
+          and identical(drawn.spring, subject.spring(flood))
+          and (app.mode is :flooding(_) or drawn.front == grid.width - 1)
+      } else {
+        overlay is none
+      }
+  }
+
   valley = app.shown_valley()
   cell = app.inspected_cell()
   ui.row(height: :fixed(grid.height), gap: 1, () => {
