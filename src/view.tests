@@ -1,21 +1,10 @@
-// A Session runs the view with no terminal.
 import ./fixtures { looped_valley, valley_with_a_worn_neck }
 import ./grid { Cell }
 import ./market { Decree, Fuss, Prices }
+import ./screens { glyph_at, press, render }
 
 // The peddler starts at (10, 0), due north of the loop's neck.
 fn looped_app() -> App { App { game: Game.in_valley(looped_valley(:loam)) } }
-
-// Returns the text on the screen after these keys are typed.
-fn press(edit app: App, keys: Str) -> Text {
-  var session = ui.Session.new((80, 24))
-  session.send_keys(keys, uses_alt: false)
-  render(edit session, edit app)
-}
-
-fn render(edit session: ui.Session, edit app: App) -> Text {
-  session.render((edit provider) => with ui.View = edit provider { show(edit app) }).text()
-}
 
 fn screen_after(keys: Str) -> Text {
   var app = looped_app()
@@ -113,15 +102,6 @@ test "ditches and willows show on the map, and in the panel" {
 
 fn worn_app() -> App {
   App { game: Game.in_valley(valley_with_a_worn_neck(), seed: 1) }
-}
-
-// The two columns of the screen that show this cell.
-fn glyph_at(screen: Str, x: Int, y: Int) -> Text {
-  screen.lines()[y + 1]
-    .pad_end(map_view.columns)
-    .char_list()[2 * x..2 * x + 2]
-    .map(char => "{char}")
-    .join("")
 }
 
 test "the panel says what each flood would do to her cell" {

@@ -1,0 +1,172 @@
+// Reads every forecast off the screen in real valleys, and then winters to see if it comes true.
+import random { Rng }
+import extra/tui { Frame, Style }
+import ./app { App }
+import ./erosion { Flood }
+import ./game { Game }
+import ./goods { Good, Load }
+import ./grid { Cell, Direction }
+import ./landscape
+import ./river { Kingdom }
+import ./screens { frame_after, glyph_at, press }
+import ./valley { Cover, Valley }
+
+fn kingdom(played: Game, cell: Cell) -> Kingdom? { played.valley.river.kingdom_at(cell) }
+
+fn wintered(take played: Game, flood: Flood) -> Game {
+  played.pass_winter(flood)
+  played
+}
+
+// A real valley after up to three more springs, with willows and ditches of every age.
+fn worked_valley(edit rng: Rng) -> Valley {
+  var worked = landscape.new_valley(edit rng)
+  for _ in 0..rng.below(4) {
+    for cell in grid.all_cells() {
+      if rng.chance(0.03) { work(edit worked, cell, :willow(:sapling)) }
+      if rng.chance(0.01) { work(edit worked, cell, :ditch) }
+    }
+
+    worked = worked.spring(landscape.draw_flood(edit rng)).after
+  }
+
+  // Loops are seldom cut off by themselves, so a ditch runs through the western ones.
+  for x in 0..grid.width / 2 { work(edit worked, Cell { x, y: grid.height / 2 }, :ditch) }
+  worked
+}
+
+fn work(edit worked: Valley, cell: Cell, cover: Cover) {
+  if worked.river.covers(cell) or worked.plot(cell).soil == :rock { return }
+  worked.plots[cell.index()].cover = cover
+}
+
+// She heads for a cell that a high flood would change, and may stop short of it.
+fn wander(edit played: Game, edit rng: Rng) {
+  spring = played.valley.spring(:high)
+  changing = grid.all_cells().filter(
+    cell => not played.valley.river.covers(cell) and spring.fate(cell) != kingdom(played, cell)
+  )
+  goal = rng.choice(changing) else return
+  while played.at != goal and not rng.chance(0.03) {
+    (dx, dy) = ((goal.x - played.at.x).sign(), (goal.y - played.at.y).sign())
+    way = Direction.all.max_by(each => 2 * dx * each.dx + dy * each.dy) else panic("there are ways")
+    played.walk(way) catch _ { return }
+  }
+}
+
+// She has left crates here and there. In some games she keeps enough coins to carry them across.
+fn game_at_stake(seed: Int) -> Game {
+  var rng = random.new(seed)
+  var played = Game.in_valley(worked_valley(edit rng), u32(seed))
+  for _ in 0..3 { played.buy(:wool) }
+  if rng.chance(0.5) { played.buy(:amber) }
+  for good in [Good.wool, :amber, :wool] {
+    wander(edit played, edit rng)
+    played.store(good) catch _ {}
+  }
+
+  played
+}
+
+fn style_at(frame: Frame, cell: Cell) -> Style {
+  styles = frame.runs()[cell.y + 1].flat_map(run => List.filled(run.text.char_count(), run.style))
+  styles[2 * cell.x]
+}
+
+test "the map's marks come true, in every cell and for every flood" {
+  set_time_limit(120s)
+  var stores_seen = Set<(Text, Bool)>()
+  for seed in 0..24 {
+    before = game_at_stake(seed)
+    var app = App { game: before }
+    plain = frame_after(edit app, "")
+    for flood in Flood.all {
+      frame = frame_after(edit app, "f")
+      (screen, after, spring) = (frame.text(), wintered(before, flood), before.valley.spring(flood))
+      expect screen.contains("{flood.name.upper_ascii()} FLOOD")
+      for cell in grid.all_cells() {
+        if cell == before.at { continue }
+
+        mark = glyph_at(screen, cell.x, cell.y)
+        changes = not spring.washes(cell) and kingdom(after, cell) != kingdom(before, cell)
+        if before.stored_at(cell).is_empty() {
+          expect (mark == "~~") == after.valley.river.covers(cell)
+          expect (mark == "~~" or mark == "::") == spring.washes(cell)
+          expect (mark == "$$") == changes
+        } else {
+          expect mark == if after.stored_at(cell).is_empty() { "!!" } else { "[]" }
+          expect (style_at(frame, cell) != style_at(plain, cell)) == (changes or mark == "!!")
+          stores_seen.add((mark, changes))
+        }
+      }
+    }
+  }
+
+  // These games have to have stores that stay, that change country and that are lost.
+  expect stores_seen.size == 3
+}
+
+fn crates_on(played: Game, cell: Cell, good: Good) -> Int {
+  played.stored_at(cell).count(good) + if cell == played.at { played.pack.count(good) } else { 0 }
+}
+
+// What has become of her crates, going only by where they were and where they are.
+data Stocktake { moved: Load = Load {}, stayed: Load = Load {}, lost: Load = Load {} }
+
+fn take_stock(before: Game, after: Game) -> Stocktake {
+  var found = Stocktake {}
+  for cell in grid.all_cells() {
+    for good in Good.all {
+      left = crates_on(after, cell, good)
+      for _ in left..crates_on(before, cell, good) { found.lost.add_crate(good) }
+      for _ in 0..left {
+        if kingdom(after, cell) == kingdom(before, cell) {
+          found.stayed.add_crate(good)
+        } else {
+          found.moved.add_crate(good)
+        }
+      }
+    }
+  }
+
+  found
+}
+
+test "each line of the camp box comes true, and the news tells what did" {
+  set_time_limit(120s)
+  var phrases_seen = Set<Text>()
+  for seed in 0..24 {
+    before = game_at_stake(seed)
+    var app = App { game: before }
+    asked = press(edit app, "w")
+    for flood in Flood.all {
+      after = wintered(before, flood)
+      found = take_stock(before, after)
+      var phrases = List<Text>()
+      for (load, words) in [
+        (found.moved, "over the border"),
+        (found.stayed, "on the same side"),
+        (found.lost, "lost"),
+      ] {
+        if not load.is_empty() { phrases.push("{load.total()} {words}") }
+      }
+
+      if after.at != before.at { phrases.push("you swim") }
+      line = asked.cut_text("│   {flood.name} ").1 else panic("the box has no line for this flood")
+      expect line.cut_text("│").0.trim() == phrases.join(", ")
+      for phrase in phrases { phrases_seen.add(phrase) }
+    }
+
+    told = press(edit app, "y\r").lines()[grid.height + 3..grid.height + 5].join(" ")
+    expect app.game == wintered(before, before.coming_flood())
+    Stocktake { moved, lost, .. } = take_stock(before, app.game)
+    expect told.starts_with("A {before.coming_flood().name} flood.")
+    expect told.contains("Duty free: {moved.describe()} changed") == not moved.is_empty()
+    expect told.contains("The water took {lost.describe()}.") == not lost.is_empty()
+    expect told.contains("You swam") == (app.game.at != before.at)
+  }
+
+  for words in ["border", "same side", "lost", "swim"] {
+    expect phrases_seen.any(phrase => phrase.ends_with(words))
+  }
+}

@@ -1,0 +1,33 @@
+// Typing keys and reading the screen, for the tests to share. A Session runs the view with no
+// terminal.
+import extra/term_ui as ui
+import extra/tui { Frame }
+import ./app { App }
+import ./map_view
+import ./view
+
+// Returns the text on the screen after these keys are typed.
+pub fn press(edit app: App, keys: Str) -> Text { frame_after(edit app, keys).text() }
+
+pub fn frame_after(edit app: App, keys: Str) -> Frame {
+  var session = ui.Session.new((80, 24))
+  session.send_keys(keys, uses_alt: false)
+  next_frame(edit session, edit app)
+}
+
+pub fn render(edit session: ui.Session, edit app: App) -> Text {
+  next_frame(edit session, edit app).text()
+}
+
+fn next_frame(edit session: ui.Session, edit app: App) -> Frame {
+  session.render((edit provider) => with ui.View = edit provider { view.show(edit app) })
+}
+
+// The two columns of the screen that show this cell.
+pub fn glyph_at(screen: Str, x: Int, y: Int) -> Text {
+  screen.lines()[y + 1]
+    .pad_end(map_view.columns)
+    .char_list()[2 * x..2 * x + 2]
+    .map(char => "{char}")
+    .join("")
+}
