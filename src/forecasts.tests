@@ -1,12 +1,13 @@
 // Reads every forecast off the screen in real valleys, and then winters to see if it comes true.
 import random { Rng }
 import extra/tui { Frame, Style }
-import ./app { App }
+import ./app { App, Survey }
 import ./erosion { Flood }
 import ./game { Game }
 import ./goods { Good, Load }
 import ./grid { Cell, Direction }
 import ./landscape
+import ./map_view
 import ./river { Kingdom }
 import ./screens { frame_after, glyph_at, press }
 import ./valley { Cover, Valley }
@@ -168,5 +169,93 @@ test "each line of the camp box comes true, and the news tells what did" {
 
   for words in ["border", "same side", "lost", "swim"] {
     expect phrases_seen.any(phrase => phrase.ends_with(words))
+  }
+}
+
+// The rest of the side panel's line that begins with this word.
+fn panel_entry(screen: Str, word: Str) -> Text? {
+  for line in screen.lines()[1..=grid.height] {
+    panel = line.char_list().last_items(max(line.char_count() - map_view.columns - 1, 0))
+    text = panel.map(char => "{char}").join("")
+    if text.strip_prefix("{word} ") is some(rest) { return Text(rest.trim()) }
+  }
+
+  none
+}
+
+fn panel_figure(screen: Str, word: Str) -> Int? {
+  entry = try panel_entry(screen, word)
+  entry.cut(' ').0.trim_suffix(",").to_int()
+}
+
+fn screen_looking_at(played: Game, cell: Cell) -> Text {
+  var app = App { game: played, mode: :surveying(Survey { cursor: cell, sketch: played.valley }) }
+  press(edit app, "")
+}
+
+test "the panel's three fates come true, in every cell" {
+  set_time_limit(120s)
+  before = game_at_stake(each(0..3))
+  futures = Flood.all.map(flood => (flood, before.valley.spring(flood), wintered(before, flood)))
+  for cell in grid.all_cells() {
+    screen = screen_looking_at(before, cell)
+    for (flood, spring, after) in futures {
+      words: Text = match (kingdom(before, cell), kingdom(after, cell)) {
+        (_, none) => "in the channel"
+        (none, _) => "floods, then dries"
+        (_, _) if spring.washes(cell) => "washed over"
+        (was, some(now)) => if was == now {
+          "stays in {now.title}"
+        } else {
+          "passes to {now.title}"
+        }
+      }
+
+      expect panel_entry(screen, flood.name) == words
+    }
+  }
+}
+
+test "the panel's figures and the help's rule say which banks go, and how worn the rest will be" {
+  set_time_limit(120s)
+  var held_by_roots = 0
+  for seed in 0..6 {
+    before = game_at_stake(seed)
+    springs = [(Flood.low, 0), (:usual, 1), (:high, 3)].map(
+      ((flood, surge)) => (before.valley.spring(flood), surge)
+    )
+    for cell in grid.all_cells() {
+      plot = before.valley.plot(cell)
+      if before.valley.bank_at(cell) is none or plot.soil == :rock { continue }
+
+      screen = screen_looking_at(before, cell)
+      figures = ["Soil", "Roots", "Bend", "Wear"].filter_map(word => panel_figure(screen, word))
+      [soil, roots, bend, wear] = figures else panic("the panel lacks a figure")
+      expect panel_entry(screen, "Wear") == "{wear} of {soil + roots}"
+      for (spring, surge) in springs {
+        worn = max(wear + bend + surge, 0)
+        goes = worn > wear and worn >= soil + roots
+        expect spring.washes(cell) == (goes or plot.cover == :ditch)
+        if spring.after.bank_at(cell) is some(bank) {
+          expect bank.wear == if goes { soil } else { worn }
+        }
+
+        if worn > wear and worn >= soil and not goes { held_by_roots += 1 }
+      }
+    }
+  }
+
+  expect held_by_roots > 0
+}
+
+test "the bare banks that look crumbling are just those that a usual flood takes" {
+  before = game_at_stake(each(0..6))
+  var app = App { game: before }
+  (screen, spring) = (press(edit app, ""), before.valley.spring(:usual))
+  for cell in grid.all_cells() {
+    if cell == before.at or not before.stored_at(cell).is_empty() { continue }
+
+    is_bare = not before.valley.river.covers(cell) and before.valley.plot(cell).cover == :grass
+    expect (glyph_at(screen, cell.x, cell.y) == "░░") == (is_bare and spring.washes(cell))
   }
 }
