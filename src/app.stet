@@ -68,6 +68,9 @@ pub fn Survey.toggle(edit self, cover: Cover, real: Valley) {
 
 // Makes a move that can be undone, and returns true. If it's refused, this says why.
 fn App.attempt(edit self, move: fn(edit Game) fails Refusal) -> Bool {
+  claim result or identical(@game, old @game)
+  claim @earlier == if result { old @earlier + [old @game] } else { old @earlier }
+
   var next = copy @game
   move(edit next) catch refusal {
     @message = refusal.message
@@ -80,6 +83,12 @@ fn App.attempt(edit self, move: fn(edit Game) fails Refusal) -> Bool {
 }
 
 pub fn App.undo(edit self) {
+  claim if (old @earlier).is_empty() {
+    identical(@game, old @game) and @earlier.is_empty()
+  } else {
+    @earlier + [@game] == old @earlier
+  }
+
   previous = @earlier.pop() else {
     @message = story.nothing_to_undo
     return

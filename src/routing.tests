@@ -30,6 +30,10 @@ test "a ditch through the neck cuts off a loop, once it's dug all the way" {
   expect course_after(looped, [(10, 6), (11, 6)], :ditch) == River.straight(6).course
 }
 
+test "each kind of water has the drag that NOTES.md gives" {
+  expect (Water.scoured.drag, Water.old_bed.drag, Water.ditch.drag) == (1, 12, 13)
+}
+
 // The least drag of any way across, by Dijkstra's algorithm from the west edge.
 fn least_drag(spread: Spread) -> Int? {
   var done = Set<Cell>(), queue = Heap<(Int, Cell)>(), totals = List<Int>()

@@ -1,3 +1,4 @@
+import random
 import ./fixtures { looped_valley, valley_with_a_worn_neck }
 import ./grid { Cell }
 import ./market { Decree, Fuss, Prices }
@@ -153,6 +154,22 @@ test "u takes back one move at a time, and skips what was refused" {
   expect screen_after("u").contains("nothing to undo")
 }
 
+test "whatever she types in a summer, a refusal costs nothing and undo takes it all back" {
+  set_time_limit(120s)
+  var rng = random.new(each(0..24)), app = worn_app()
+  for _ in 0..40 {
+    before = copy app.game
+    said = copy app.message
+    key = rng.choice("jjjjjhlk\r\rttsdpxfu".char_list()) else panic("there are keys")
+    _ = press(edit app, "{key}")
+    is_refused = app.message != said and game.Refusal.all.any(each => each.message == app.message)
+    if is_refused or app.mode is :surveying(_) { expect app.game == before }
+  }
+
+  for _ in 0..40 { app.undo() }
+  expect app.game == worn_app().game
+}
+
 test "a spring can't be undone" {
   expect screen_after("jwy\ru").contains("nothing to undo")
     and screen_after("jwy\ru").contains("Summer 2")
@@ -246,6 +263,21 @@ test "every summer's prices and duties are just what she was told the summer bef
 
   // These games have to meet every decree, including any kind that's added later.
   expect sentences.size == Fuss.all.size * Good.all.size
+}
+
+test "a town's stall shows this summer's prices, and the crates that it has left" {
+  in_cavil = each(false, true)
+  screen =
+    valley_7_after("wy\rwy\r" + (if in_cavil { "j".repeat(17) + "lllll" } else { "" }) + "\rll")
+  rows = screen.lines()
+    .filter_map(line => line.split_text("│").get(1).map(row => row.words().list().join(" ")))
+  expected: List<Text> = if in_cavil {
+    ["wool 10 - -", "amber 54 - -", "salt 3 38 2", "silk 14 12 -"]
+  } else {
+    ["wool 3 38 2", "amber 14 12 -", "salt 10 - -", "silk 36 - -"]
+  }
+
+  expect rows[1..5] == expected
 }
 
 test "a store on Quibble's name shows whole while she walks, looks or reads a forecast" {
