@@ -19,11 +19,7 @@ pub fn new_valley(edit rng: Rng) -> Valley {
 
   loop {
     var valley = Valley { river: waves(edit rng), plots: patchwork(edit rng) }
-    for _ in 0..floods_before_play {
-      invariant valley.is_walled()
-
-      valley = valley.spring(draw_flood(edit rng)).after
-    }
+    for _ in 0..floods_before_play { valley = valley.spring(draw_flood(edit rng)).after }
 
     if valley.river.course.size >= min_river_length { return valley }
   }

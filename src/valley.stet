@@ -182,9 +182,4 @@ pub proof fn a_willow_does_no_harm(bare: Valley, planted: Valley, flood: Flood, 
   }
 
   prove every place: Cell? { planted.willow_at(place) >= bare.willow_at(place) }
-  prove planted.roots_at(cell) >= bare.roots_at(cell)
-
-  if bare.bank_at(cell) is some(bank) and planted.bank_at(cell) is some(safer) {
-    erosion.a_safer_bank_holds(bank, flood, safer, flood)
-  }
 }

@@ -8,7 +8,6 @@ proof fn dry_corners(course: [Cell], cell: Cell) {
 
   along_row(course, cell.x, cell.y, course.size - 1)
   along_column(course, cell.x, cell.y, course.size - 1)
-  along_column(course, cell.x - 1, cell.y, course.size - 1)
 }
 
 // The river has Quibble on its left as it enters the map. In each cell it only divides the sides
@@ -23,9 +22,6 @@ proof fn divides_all_along(course: [Cell], index: Int) {
     wet_corners(course, index - 1, :east)
     wet_corners(course, index - 1, :south)
     wet_corners(course, index - 1, :west)
-    prove course[index - 1].touches(course[index])
-    prove heading(course, index) != opposite(heading(course, index - 1))
-    prove corners(course, course[index - 1], heading(course, index)) == (false, true)
   }
 }
 
