@@ -139,7 +139,7 @@ test "each line of the camp box comes true, and the news tells what did" {
   for seed in 0..24 {
     before = game_at_stake(seed)
     var app = App { game: before }
-    asked = press(edit app, "w")
+    frame = frame_after(edit app, "w")
     for flood in Flood.all {
       after = wintered(before, flood)
       found = take_stock(before, after)
@@ -153,8 +153,13 @@ test "each line of the camp box comes true, and the news tells what did" {
       }
 
       if after.at != before.at { phrases.push("you swim") }
-      line = asked.cut_text("│   {flood.name} ").1 else panic("the box has no line for this flood")
+      line = frame.text().cut_text("│   {flood.name} ").1
+        else panic("the box has no line for this flood")
       expect line.cut_text("│").0.trim() == phrases.join(", ")
+      is_red = frame.runs().any(
+        row => row.any(run => run.style.color == :red and run.text.starts_with("  {flood.name} "))
+      )
+      expect is_red == (after.at != before.at or not found.lost.is_empty())
       for phrase in phrases { phrases_seen.add(phrase) }
     }
 

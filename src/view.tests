@@ -65,6 +65,20 @@ test "stored goods show on the map, and in the panel" {
   expect screen_after("j".repeat(12) + "\r").contains("can't do that in the river")
 }
 
+test "a store's dialog counts each good, and the panel lists the store that she's looking at" {
+  stored = "\rlllljl\rj\rhhhjh"
+  expect dialog_rows(screen_after(stored))[1..5]
+    == ["wool 3 1", "amber 1 -", "salt - -", "silk - -"]
+  expect screen_after(stored + "\rjxk").contains("Stored 3 wool, 1 amber")
+  expect not screen_after(stored + "\rxj").contains("Stored")
+}
+
+// The words on each line of the open dialog.
+fn dialog_rows(screen: Str) -> List<Text> {
+  screen.lines()
+    .filter_map(line => line.split_text("│").get(1).map(row => row.words().list().join(" ")))
+}
+
 test "before she camps she sees what's at stake, and afterward what happened" {
   var app = worn_app()
   asked = press(edit app, "\rt\rjjjjjj\rh\rjjjjw")
@@ -269,15 +283,13 @@ test "a town's stall shows this summer's prices, and the crates that it has left
   in_cavil = each(false, true)
   screen =
     valley_7_after("wy\rwy\r" + (if in_cavil { "j".repeat(17) + "lllll" } else { "" }) + "\rll")
-  rows = screen.lines()
-    .filter_map(line => line.split_text("│").get(1).map(row => row.words().list().join(" ")))
   expected: List<Text> = if in_cavil {
     ["wool 10 - -", "amber 54 - -", "salt 3 38 2", "silk 14 12 -"]
   } else {
     ["wool 3 38 2", "amber 14 12 -", "salt 10 - -", "silk 36 - -"]
   }
 
-  expect rows[1..5] == expected
+  expect dialog_rows(screen)[1..5] == expected
 }
 
 test "a store on Quibble's name shows whole while she walks, looks or reads a forecast" {
