@@ -22,9 +22,13 @@ proof fn divides_all_along(course: [Cell], index: Int) {
     wet_corners(course, index - 1, :east)
     wet_corners(course, index - 1, :south)
     wet_corners(course, index - 1, :west)
+
+    // That's the same side, seen from the cell upstream.
+    prove corners(course, course[index - 1], heading(course, index)) == (false, true)
   }
 }
 
+// Since the channel never runs alongside itself, it crosses only two sides of each of its cells.
 proof fn wet_corners(course: [Cell], index: Int, side: Direction) {
   require is_channel(course), 0 <= index < course.size
 
