@@ -4,7 +4,8 @@
 None.
 
 ## Rules that must always hold
-1. The river is always one unbroken channel, from the west edge of the map to the east.
+1. The river is always one unbroken channel, from the west edge of the map to the east, and it never
+   reaches a town.
 2. Every dry cell is in exactly one kingdom, and I can't walk from one to the other without wading.
 3. I pay duty only on what I carry across, and I always pay it on that. Whatever changes country by
    staying still is free.
@@ -45,11 +46,15 @@ The help page gives the rule for erosion and the days that things take.
 - **Camping.** If she winters on ground that changes country, she and her pack change country free of
   duty. If the water takes her camp, or she winters in the river, she loses her pack and starts the
   summer in the town of the kingdom that she was in. Unused days are lost.
-- **Markets.** A town sells only its own two goods, restocks each summer, and buys them back at the
-  same price. Trading and storing take no days. A store holds any number of crates, and her pack ten.
+- **Markets.** A town sells only its own two goods, and buys them back into stock at the same price.
+  Each summer starts with 40 crates each of wool and salt, and 12 each of amber and silk. Trading and
+  storing take no days. A store holds any number of crates, and her pack ten.
 - **Stores on the map.** A store shows as `[]`, as `@]` while she stands on it, and otherwise as `!!`
   under a flood that would take it. It covers any letters of a town's name there until it's emptied.
   A dialog hides the part of the map behind it, marks included, while it's open.
+- **Warnings.** A bare bank looks crumbling if a usual flood would take it. Under a forecast, a store
+  that would change country has the color of `$$`. A line of the camp box is red if she'd swim or lose
+  a crate.
 - **Decrees.** From the second summer, a decree changes one good's price abroad, its duty or both,
   for that summer only. It's proclaimed the summer before, in the name of the kingdom that imports the
   good. A craze raises both, and is proclaimed with both figures. A crackdown doubles the duty, and a

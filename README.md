@@ -28,29 +28,46 @@ It needs a UTF-8 terminal of at least 80 by 24, and looks best in color. A game 
 town pays 100 coins for the wool. Carrying it over would have cost 60 in duty.
 
 ## What's proved
-- The river is always one unbroken channel from the west edge to the east, which never forks or runs
-  alongside itself, and every flood finds such a channel. A new valley's first river is checked as
-  it's made.
-- Every dry cell is in exactly one kingdom, and two dry cells side by side are in the same one.
-- A step costs coins only when it lands you in the other kingdom, and then it costs exactly the duty
-  on your pack. A spring costs none, whatever changes country.
-- Buying, selling, storing and taking move exactly one crate. Walking, digging and planting move
-  none. A spring takes the crates on the ground that it washes over, and no others.
-- A flood washes over the old bed, the ditches and the banks that give way, and nothing else.
-  Whether a bank gives way follows from its bend, soil, roots and wear and the flood's height. More
-  roots never bring down a bank that would have held.
-- Prices and duties are the usual ones in the first summer. After that they're set by the previous
-  summer's decree alone, and nothing that you do during a summer changes them.
-- A move that's refused changes nothing.
+- **The river** is always one unbroken channel from the west edge to the east, which never forks or
+  runs alongside itself, and every flood finds such a channel. It may meet itself at a corner. No
+  flood ever wets a town, and each town stays in its own kingdom.
+- **The border.** Every dry cell is in exactly one kingdom. Two dry cells that meet at a side or a
+  corner are in the same one. Looking downstream, the left bank is always Quibble and the right is
+  Cavil. All of that includes land that the channel shuts in.
+- **Duty.** A step costs coins only when it lands you in the other kingdom, and then it costs exactly
+  the duty on your pack. A spring costs none, whatever changes country.
+- **Moves.** Walking, digging, planting, buying, selling, storing and taking are each refused just
+  when the rules say, and a refusal changes nothing. Otherwise each costs exactly its days or its
+  price, and changes nothing that it isn't about. Undo gives back the game as it was before a move.
+- **Crates.** Buying, selling, storing and taking move exactly one crate. A town's stock goes down by
+  what you buy, and up by what you sell back. A spring takes the crates on the ground that it washes
+  over, and no others.
+- **Banks.** A bank's bend and roots are measured as NOTES.md says, and a straight reach has no bend.
+  Whether it gives way, and how its wear builds up, follow from its bend, soil, roots and wear and
+  the flood's height. A flood washes over the old bed, the ditches and the banks that give way, and
+  nothing else. Planting a willow never makes the next flood take a cell that it would have spared.
+- **Forecasts.** For each height of flood, the mark that's chosen for each cell of the map, the side
+  panel's words for its fate, and the camp box's counts of crates that change country, stay or are
+  lost are all true of the summer that follows such a flood. These proofs stop before anything is
+  drawn.
+- **A winter** leads to the next summer, with a hundred days and full stalls.
+- **Prices and duties** are the usual ones in the first summer. After that they're set by the previous
+  summer's decree alone, which changes only its own good. Nothing that you do changes them.
 
 ## What's only tested
-- How a bank's bend and roots are measured, and how its wear builds up.
+- That a forecast reaches the screen: each mark on its cell, each line beside the right flood, and
+  the wording of the camp box and of the spring's news. The tests read them off the screen in real
+  valleys, and then winter to compare.
+- That the panel shows a bank's true figures, and which banks look crumbling.
+- The figures for each soil's strength, each flood's height and each water's drag.
 - That the river takes the right one of the ways open to it, such as a ditch that's a shortcut.
-- That it never reaches the towns.
 - The usual prices, what each decree does to them, and that its proclamation tells you all of that.
 - That the river pays much better than carrying does.
-- The screen, the keys and undo. That includes marking every store on the map, and showing you the
-  right forecast: it's drawn from the same function that the spring is proved to follow.
+- The rest of the screen, sketches, and what each key does. That includes marking every store on the
+  map.
 
-Coins and days can't go below zero, by their types, which are checked at run time where that isn't
-proved.
+## What's checked as it runs
+- That a new valley's first river is a channel. Valleys are drawn until one has a long enough river,
+  and that search isn't proved to end.
+- That there's no winter after the tenth summer.
+- Coins and days can't go below zero or overflow, by their types, where that isn't proved.
