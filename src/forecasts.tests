@@ -9,7 +9,7 @@ import ./grid { Cell, Direction }
 import ./landscape
 import ./map_view
 import ./river { Kingdom }
-import ./screens { frame_after, glyph_at, press }
+import ./screens { frame_after, glyph_at, message_on, press }
 import ./valley { Cover, Valley }
 
 fn kingdom(played: Game, cell: Cell) -> Kingdom? { played.valley.river.kingdom_at(cell) }
@@ -163,7 +163,7 @@ test "each line of the camp box comes true, and the news tells what did" {
       for phrase in phrases { phrases_seen.add(phrase) }
     }
 
-    told = press(edit app, "y\r").lines()[grid.height + 3..grid.height + 5].join(" ")
+    told = message_on(press(edit app, "y\r"))
     expect app.game == wintered(before, before.coming_flood())
     Stocktake { moved, lost, .. } = take_stock(before, app.game)
     expect told.starts_with("A {before.coming_flood().name} flood.")

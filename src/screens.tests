@@ -3,6 +3,7 @@
 import extra/term_ui as ui
 import extra/tui { Frame }
 import ./app { App }
+import ./grid
 import ./map_view
 import ./view
 
@@ -21,6 +22,11 @@ pub fn render(edit session: ui.Session, edit app: App) -> Text {
 
 fn next_frame(edit session: ui.Session, edit app: App) -> Frame {
   session.render((edit provider) => with ui.View = edit provider { view.show(edit app) })
+}
+
+// What came of the last key, from the two lines that it may take.
+pub fn message_on(screen: Str) -> Text {
+  screen.lines()[grid.height + 3..grid.height + 5].join(" ").trim()
 }
 
 // The two columns of the screen that show this cell.

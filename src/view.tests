@@ -2,7 +2,7 @@ import random
 import ./fixtures { looped_valley, valley_with_a_worn_neck }
 import ./grid { Cell }
 import ./market { Decree, Fuss, Prices }
-import ./screens { glyph_at, press, render }
+import ./screens { glyph_at, message_on, press, render }
 
 // The peddler starts at (10, 0), due north of the loop's neck.
 fn looped_app() -> App { App { game: Game.in_valley(looped_valley(:loam)) } }
@@ -113,6 +113,23 @@ test "ditches and willows show on the map, and in the panel" {
   expect screen_after("jd").contains("loam ditch") and screen_after("jdj").contains("══")
   expect screen_after("jp").contains("4, sapling willow") and screen_after("jpj").contains("ψ")
   expect screen_after("jpj").contains("Roots  2")
+}
+
+test "a ditch through a neck isn't promised to work if a flood would pass it by" {
+  var app = App.new(4)
+  told = message_on(press(edit app, "\rt\rlljjjjjjdldld"))
+  expect press(edit app, "jjhwy\r").contains("Summer 2/10 in Quibble")
+  expect told.ends_with("the river would settle here only after a low flood.")
+}
+
+test "the help warns that the river may pass a ditch by" {
+  page = screen_after("?").words().list().join(" ")
+  expect page.contains("the river may find an easier way") and not page.contains("to make sure")
+}
+
+test "a ditch in the last summer isn't promised a spring" {
+  expect message_on(screen_after("wy\r".repeat(9) + "jd"))
+    == "You dig a ditch, though you'll retire before another flood."
 }
 
 fn worn_app() -> App {
