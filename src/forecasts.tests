@@ -264,3 +264,65 @@ test "the bare banks that look crumbling are just those that a usual flood takes
     expect (glyph_at(screen, cell.x, cell.y) == "░░") == (is_bare and spring.washes(cell))
   }
 }
+
+// Each straight run of up to three dry cells that joins the river to itself, by a shorter way than
+// it flows.
+fn shortcuts(valley: Valley) -> List<List<Cell>> {
+  var found = List<List<Cell>>()
+  for from, start in valley.river.course {
+    for way in Direction.all {
+      var run = List<Cell>(), at = start
+      while run.size <= 3 {
+        at = at.toward(way) else break
+        if valley.river.course.find(at) is some(to) {
+          if to - from > run.size + 1 { found.push(run) }
+          break
+        }
+
+        run.push(at)
+      }
+    }
+  }
+
+  found
+}
+
+// She stands on the last of these cells, and the others have been dug.
+fn about_to_finish(take valley: Valley, ditch: [Cell]) -> Game {
+  for cell in ditch[..ditch.size - 1] { work(edit valley, cell, :ditch) }
+
+  last = ditch[ditch.size - 1]
+  var played = Game.in_valley(valley)
+  while played.at.x != last.x {
+    played.walk(if played.at.x < last.x { :east } else { :west })
+  }
+
+  while played.at != last { played.walk(:south) }
+  played
+}
+
+// The floods in which a player expects the river to take her ditch, going by these words alone.
+fn floods_promised_by(words: Str) -> List<Flood> {
+  if words.contains("the river wouldn't") { return [] }
+  condition = words.cut_text(" only ").1
+  Flood.all.filter(flood => condition?.contains(flood.name) else true)
+}
+
+test "the river takes a ditch in just the floods that she's told as she digs it" {
+  set_time_limit(120s)
+  var counts_seen = Set<Int>()
+  for seed in 0..8 {
+    valley = Game.new(u32(seed)).valley
+    for ditch in shortcuts(valley) {
+      var app = App { game: about_to_finish(valley, ditch) }
+      told = message_on(press(edit app, "d"))
+      takers = Flood.all.filter(flood => kingdom(wintered(app.game, flood), app.game.at) is none)
+      expect told.starts_with("You dig") and told.ends_with(".")
+      expect (told, floods_promised_by(told)) == (told, takers)
+      counts_seen.add(takers.size)
+    }
+  }
+
+  // These valleys have to have shortcuts that no flood takes, and that one, two and all three do.
+  expect counts_seen.size == 4
+}
