@@ -23,7 +23,8 @@ The help page gives the rule for erosion and the days that things take.
 - **Floods.** A flood has one of three heights. She isn't told which is coming, but can preview each.
 - **The channel.** After a flood the river takes the way across the wet ground with the least drag:
   1 for each bank that gave way, 12 for each cell of its old bed and 13 for each ditch. So it swings
-  out into fallen banks, and takes a ditch only as a shortcut.
+  out into fallen banks, even if that passes by a ditch through a neck. Where no bank falls, it takes
+  a ditch only as a shortcut. A ditch in a bank that gives way counts as a fallen bank.
 - **Land that's shut in.** The channel can meet itself at a corner, and so shut in some dry land. She
   has to wade to it. It's in the kingdom that it meets at that corner, so there's no duty from there.
 - **Washed ground.** Goods are lost on any ground that the flood covers, even if the channel settles
@@ -40,7 +41,9 @@ The help page gives the rule for erosion and the days that things take.
   the hardest push on it, kept between -2 and 4.
 - **Willows** add 4, then 6, then 8 to their own cell's strength as they grow, and half of that to
   the four cells beside it. They cost no coins, can't be dug up, and are lost if their bank gives way.
-- **Digging** takes 4 days in sand, 7 in loam and 11 in clay. Rock can't be dug or planted.
+- **Digging** takes 4 days in sand, 7 in loam and 11 in clay. Rock can't be dug or planted, and she
+  can't dig under her goods. As she digs, she's told which floods would now leave the channel in that
+  cell, or in the tenth summer that she'll retire first.
 - **Wading.** She stays in the kingdom that she left until she lands in the other. If she can't pay
   the duty she can't land, but she can turn back. Duty is due even on a kingdom's own goods.
 - **Camping.** If she winters on ground that changes country, she and her pack change country free of

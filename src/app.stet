@@ -114,7 +114,13 @@ pub fn App.next_forecast(edit self) {
 }
 
 pub fn App.dig(edit self) {
-  if @attempt((edit next) => next.dig()) { @message = story.dug }
+  if not @attempt((edit next) => next.dig()) { return }
+
+  @message = if @game.is_last_summer() {
+    story.dug_too_late
+  } else {
+    story.dug(Flood.all.filter(flood => @game.valley.spring(flood).after.river.covers(@game.at)))
+  }
 }
 
 pub fn App.plant(edit self) {

@@ -13,7 +13,7 @@ pub fn show() {
     )
     topic(
       "The trick.",
-      "Buy goods in town. Find a loop of the river with your side's land inside it, and store them there, or camp there with your pack. If the spring flood cuts the loop's neck, they're abroad. Dig a ditch through the neck to make sure: the river takes any ditch that's a shortcut.",
+      "Buy goods in town. Find a loop of the river with your side's land inside it, and store them there, or camp there with your pack. If the spring flood cuts the loop's neck, they're abroad. A ditch through the neck usually does it, but the river may find an easier way through fallen banks, so check the forecasts.",
     )
     topic(
       "The risk.",

@@ -6,7 +6,7 @@ import ./river { River }
 
 // The river takes the way across the map that has the least drag in all. Freshly scoured ground has
 // so little that the river swings out into it, though that's the longer way. A ditch has a little
-// more than the silted old bed, so the river takes one only as a shortcut.
+// more than the silted old bed, so where no bank falls, the river takes one only as a shortcut.
 pub table Water | drag: Int {
   scoured       | 1
   old_bed       | 12

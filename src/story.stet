@@ -4,9 +4,7 @@ import ./game { Outcome }
 import ./market { Decree }
 import ./river { Kingdom }
 
-pub const dug =
-  "You dig a ditch. It will fill in spring, and the river will take it if it's a shortcut."
-
+pub const dug_too_late = "You dig a ditch, though you'll retire before another flood."
 pub const planted = "You plant a willow. Its roots bind this ground and the four cells beside it."
 
 pub const surveying = "Looking takes no time. Sketch ditches and willows to see what they would do."
@@ -16,6 +14,19 @@ pub const thaw = "The snow melts in the hills, and the river rises…"
 pub const nothing_to_undo = "There's nothing to undo this summer."
 
 pub fn coins(count: Int) -> Text { count.with_noun("coin", "coins") }
+
+// `floods` are those that would leave the channel in the cell that she has dug.
+pub fn dug(floods: [Flood]) -> Text {
+  outlook: Text = if floods.is_empty() {
+    "wouldn't settle here"
+  } else if floods.size == Flood.all.size {
+    "would settle here after any flood"
+  } else {
+    "would settle here only after a {floods.map(flood => flood.name).join(" or ")} flood"
+  }
+
+  "You dig a ditch, which will fill in spring. As things stand, the river {outlook}."
+}
 
 pub fn duty_ahead(kingdom: Kingdom, duty: Int) -> Text {
   "{kingdom.title} will want {coins(duty)} in duty if you land there with this pack."
