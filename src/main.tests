@@ -18,6 +18,17 @@ test "q quits, and the terminal is put back" {
   expect Stdout.out.contains("River")
 }
 
+test "Esc and a key that follows it quickly are read as two keys" {
+  run_as_written()
+
+  // Esc leaves the help, the market, the looking cursor or the camp box.
+  Stdin.after(1s, each("", "\r\r", "\rx", "\rw"))
+  Stdin.after(2s, "\x1b")
+  Stdin.after(2s + each(0ms, 30ms), "qy")
+  Stdin.after(9s, "\x03")  // This ends the game if those keys were lost.
+  expect main() == 0
+}
+
 test "Ctrl-C isn't a success" {
   run_as_written()
   Stdin.after(1s, "\x03")
