@@ -63,5 +63,7 @@ The help page gives the rule for erosion and the days that things take.
   good. A craze raises both, and is proclaimed with both figures. A crackdown doubles the duty, and a
   glut takes a third off the price, to the nearest coin. Each starts from the usual figures, and a
   changed duty is charged on both banks.
+- **Keys.** Esc leaves the help, the looking cursor or a box that she opened, however soon another
+  key follows. Alt and a letter count as Esc and that letter. While she looks, `?` and `q` do nothing.
 - **The end.** A game lasts ten summers, and is scored by her purse. There's no spring after the
   tenth, and unsold goods count for nothing.
