@@ -60,3 +60,10 @@ test "a ditch that the river doesn't take fills, and is still there next summer"
   spring = valley.spring(:low)
   expect spring.washes(in_the_loop) and spring.after.plot(in_the_loop).cover == :ditch
 }
+
+test "where no bank falls, a ditch moves the river only if that makes it shorter" {
+  var valley = looped_valley(:clay)
+  valley.plots[Cell { x: each(6..=14), y: each(5..=13) }.index()].cover = :ditch
+  course = valley.spring(:low).after.river.course
+  expect course == valley.river.course or course.size < valley.river.course.size
+}
