@@ -1,7 +1,17 @@
 # Notes
 
 ## Open questions about the spec
-None.
+1. **Should a ditch through a neck always cut off its loop?** Today the river takes the way of least
+   drag, which may be through fallen banks instead. It passes by about 5% of short, straight shortcuts
+   in a low flood, 9% in a usual one and 17% in a high one, and the help warns of that. Giving ditches
+   less drag would make them surer, but the river would then take some that aren't shortcuts.
+2. **Should the tenth summer show forecasts?** Today `f` and the panel still show land changing
+   country, though no spring follows. The news line and the retiring box warn that only coins count,
+   and she can undo. The alternative is to hide both in that summer.
+3. **Should a bank that gives way keep the wear that its roots let it build up?** Today its wear drops
+   to its soil's strength, so a fall can leave it safer. In valley 7, plant nine cells east and four
+   south of town. The bank east of that reads "9 of 11" in summer 2, falls, and then reads "8 of 12".
+   The alternative is that a fall never lowers wear.
 
 ## Rules that must always hold
 1. The river is always one unbroken channel, from the west edge of the map to the east, and it never
@@ -41,6 +51,7 @@ The help page gives the rule for erosion and the days that things take.
   the hardest push on it, kept between -2 and 4.
 - **Willows** add 4, then 6, then 8 to their own cell's strength as they grow, and half of that to
   the four cells beside it. They cost no coins, can't be dug up, and are lost if their bank gives way.
+  A bank beside a lost willow keeps its wear, and so may read "9 of 8" until the next flood.
 - **Digging** takes 4 days in sand, 7 in loam and 11 in clay. Rock can't be dug or planted, and she
   can't dig under her goods. As she digs, she's told which floods would now leave the channel in that
   cell, or in the tenth summer that she'll retire first.

@@ -41,11 +41,12 @@ town pays 100 coins for the wool. Carrying it over would have cost 60 in duty.
   price, and changes nothing that it isn't about. Undo gives back the game as it was before a move.
 - **Crates.** Buying, selling, storing and taking move exactly one crate. A town's stock goes down by
   what you buy, and up by what you sell back. A spring takes the crates on the ground that it washes
-  over, and no others.
+  over, and your pack if you camp there or in the river. It takes no others.
 - **Banks.** A bank's bend and roots are measured as NOTES.md says, and a straight reach has no bend.
   Whether it gives way, and how its wear builds up, follow from its bend, soil, roots and wear and
   the flood's height. A flood washes over the old bed, the ditches and the banks that give way, and
   nothing else. Planting a willow never makes the next flood take a cell that it would have spared.
+  A later flood may, since a bank that held can lead the river elsewhere.
 - **Forecasts.** For each height of flood, the mark that's chosen for each cell of the map, the side
   panel's words for its fate, and the camp box's counts of crates that change country, stay or are
   lost are all true of the summer that follows such a flood. These proofs stop before anything is
@@ -60,7 +61,9 @@ town pays 100 coins for the wool. Carrying it over would have cost 60 in duty.
   valleys, and then winter to compare.
 - That the panel shows a bank's true figures, and which banks look crumbling.
 - The figures for each soil's strength, each flood's height and each water's drag.
-- That the river takes the right one of the ways open to it, such as a ditch that's a shortcut.
+- That the river moves at all, and takes the way of least drag. That isn't always your ditch, even
+  through a neck.
+- That what you're told as you dig comes true.
 - The usual prices, what each decree does to them, and that its proclamation tells you all of that.
 - That the river pays much better than carrying does.
 - The rest of the screen, sketches, and what each key does. That includes marking every store on the
