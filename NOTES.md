@@ -1,17 +1,9 @@
 # Notes
 
 ## Open questions about the spec
-1. **Should a ditch through a neck always cut off its loop?** Today the river takes the way of least
-   drag, which may be through fallen banks instead. It passes by about 5% of short, straight shortcuts
-   in a low flood, 9% in a usual one and 17% in a high one, and the help warns of that. Giving ditches
-   less drag would make them surer, but the river would then take some that aren't shortcuts.
-2. **Should the tenth summer show forecasts?** Today `f` and the panel still show land changing
-   country, though no spring follows. The news line and the retiring box warn that only coins count,
-   and she can undo. The alternative is to hide both in that summer.
-3. **Should a bank that gives way keep the wear that its roots let it build up?** Today its wear drops
-   to its soil's strength, so a fall can leave it safer. In valley 7, plant nine cells east and four
-   south of town. The bank east of that reads "9 of 11" in summer 2, falls, and then reads "8 of 12".
-   The alternative is that a fall never lowers wear.
+1. **Does coming back to a valley only to look count as playing it?** Today it doesn't: the list is
+   in the order in which what's kept of each valley last changed. The alternative is that opening a
+   valley moves it to the top.
 
 ## Rules that must always hold
 1. The river is always one unbroken channel, from the west edge of the map to the east, and it never
@@ -26,6 +18,12 @@
 6. I never owe coins or days, and something that I'm refused costs me nothing.
 7. No price or duty differs from the usual one unless I was told so the summer before.
 8. The map marks every cell where I have goods, except the one under the looking cursor.
+9. A game that I come back to goes on exactly as if I'd never left.
+10. Leaving never lets me take back a spring that I've seen, unless I was told that the game isn't
+    being saved.
+11. My best purse in a valley is one that I retired with there, and it never goes down.
+12. Whatever is cut short or altered is never played or written over, and the program writes nowhere
+    but in its own folder.
 
 ## Other rules that a player would notice
 The help page gives the rule for erosion and the days that things take.
@@ -41,8 +39,9 @@ The help page gives the rule for erosion and the days that things take.
   elsewhere. Every ditch fills, joined to the river or not, and stays a ditch until the river takes it.
 - **Banks.** A bank is a dry cell that meets the channel at a side or a corner. It gives way only in
   a flood that adds to its wear, and the inside of a bend can mend. One that gave way stays fully
-  worn, with wear equal to its soil's strength: 5 for sand, 8 for loam and 12 for clay. Ground that's
-  no longer a bank loses its wear, and an old bed becomes sand.
+  worn, with wear equal to its soil's strength: 5 for sand, 8 for loam and 12 for clay. That's so
+  even if roots had let it build up more. Ground that's no longer a bank loses its wear, and an old
+  bed becomes sand.
 - **Bends.** The river's swing at a cell of the channel is the way that it came in the three steps up
   to that cell, less the way that it goes in the next three, in columns and rows. Off the map it runs
   due east. Each cell pushes on its banks with the swing of the cell before it. A bank at its side
@@ -77,4 +76,17 @@ The help page gives the rule for erosion and the days that things take.
 - **Keys.** Esc leaves the help, the looking cursor or a box that she opened, however soon another
   key follows. Alt and a letter count as Esc and that letter. While she looks, `?` and `q` do nothing.
 - **The end.** A game lasts ten summers, and is scored by her purse. There's no spring after the
-  tenth, and unsold goods count for nothing.
+  tenth, though that summer still shows forecasts, and unsold goods count for nothing.
+- **A game under way** begins with her first step, trade, ditch, willow or camp, and lasts until she
+  retires or starts over, even if she undoes every move. Looking and refused moves don't begin one.
+  A valley with no game and no best purse isn't kept or listed.
+- **The spring's news** greets her only if she left during the flood, and only once.
+- **The help** opens a valley with no game under way, whether it's given by number or chosen from the
+  list. It's skipped after `r` and `v`.
+- **A valley is open** in a copy of the program from the moment that it's shown, before any move,
+  until that copy ends or goes on to the next valley. The list holds none open.
+- **A file that can't be read** includes one that she may not read, and one that was another valley's.
+  It takes its place in the list by when it was last changed.
+- **A save that fails** is tried again several times a second, and as she leaves the valley. It also
+  fails if the valley's file is no longer the one that this copy read or wrote, as when another copy
+  played there while this one had no folder. A file that has been removed is written again.
