@@ -3,6 +3,7 @@ import ./erosion { Flood }
 import ./game { Game, Refusal }
 import ./goods { Good, good_count }
 import ./grid { Cell, Column, Direction }
+import ./moves { Move, Way }
 import ./story
 import ./valley { Cover, Valley }
 
@@ -26,6 +27,8 @@ pub data App {
   // The game before each of this summer's moves. A spring can't be undone, or the player would know
   // the height of its flood.
   earlier: List<Game> = [],
+  // The move that she made in each of those games.
+  moves: List<Move> = [],
   mode: Mode = :walking,
   // The flood that's drawn over the map.
   forecast: Flood? = none,
@@ -67,17 +70,17 @@ pub fn Survey.toggle(edit self, cover: Cover, real: Valley) {
 }
 
 // Makes a move that can be undone, and returns true. If it's refused, this says why.
-fn App.attempt(edit self, move: fn(edit Game) fails Refusal) -> Bool {
+fn App.attempt(edit self, move: Move) -> Bool {
   claim result or identical(@game, old @game)
   claim @earlier == if result { old @earlier + [old @game] } else { old @earlier }
 
-  var next = copy @game
-  move(edit next) catch refusal {
+  next = move.made_in(@game) catch refusal {
     @message = refusal.message
     return false
   }
 
   @earlier.push(replace(edit @game, next))
+  @moves.push(move)
   @message.clear()
   true
 }
@@ -95,12 +98,13 @@ pub fn App.undo(edit self) {
   }
 
   @game = previous
+  _ = @moves.pop()
   @message.clear()
 }
 
 pub fn App.walk(edit self, direction: Direction) {
   (side, duty) = (@game.side, @game.market.duty_on(@game.pack))
-  if not @attempt((edit next) => next.walk(direction)) { return }
+  if not @attempt(:walk(direction)) { return }
 
   if @game.side != side {
     @message = story.crossing(@game.side, duty)
@@ -114,7 +118,7 @@ pub fn App.next_forecast(edit self) {
 }
 
 pub fn App.dig(edit self) {
-  if not @attempt((edit next) => next.dig()) { return }
+  if not @attempt(:dig) { return }
 
   @message = if @game.is_last_summer() {
     story.dug_too_late
@@ -124,7 +128,7 @@ pub fn App.dig(edit self) {
 }
 
 pub fn App.plant(edit self) {
-  if @attempt((edit next) => next.plant()) { @message = story.planted }
+  if @attempt(:plant) { @message = story.planted }
 }
 
 pub fn App.end_summer(edit self) {
@@ -150,6 +154,7 @@ pub fn App.finish_flood(edit self) {
   outcome = @game.outcome(@game.valley.spring(flood))
   @game.pass_winter(flood)
   @earlier.clear()
+  @moves.clear()
   @mode = :walking
   @forecast = none
   @message = story.spring_news(flood, outcome)
@@ -173,21 +178,6 @@ pub fn App.select_next(edit self, selected: Good, step: Int) {
   @switch_to(:handling(Good.all[(Int(selected) + step).floor_mod(good_count)]))
 }
 
-pub type Way = into_pack | out_of_pack
-
-// Moves up to `crates` crates. It's only a refusal if not even one can be moved.
 pub fn App.move_crates(edit self, good: Good, way: Way, crates: Int) {
-  _ = @attempt((edit next) => {
-    move_crate(edit next, good, way)
-    for _ in 1..crates {
-      move_crate(edit next, good, way) catch _ { break }
-    }
-  })
-}
-
-fn move_crate(edit current: Game, good: Good, way: Way) {
-  match way {
-    :into_pack => if current.is_in_town() { current.buy(good) } else { current.fetch(good) }
-    :out_of_pack => if current.is_in_town() { current.sell(good) } else { current.store(good) }
-  }
+  _ = @attempt(:move_crates(good, way, crates))
 }

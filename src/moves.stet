@@ -1,0 +1,37 @@
+// The moves that she can make in a summer, as values that can be kept and made again.
+import ./game { Game }
+import ./goods { Good }
+import ./grid { Direction }
+
+pub type Way = into_pack | out_of_pack
+
+// Each is what one press of `u` takes back.
+pub type Move = walk(Direction) | dig | plant | move_crates(good: Good, way: Way, crates: Int)
+
+// The game after this move. Fails with a Refusal if the rules don't allow it.
+pub fn Move.made_in(self, before: Game) -> Game {
+  var after = copy before
+  match self {
+    :walk(direction) => after.walk(direction)
+    :dig => after.dig()
+    :plant => after.plant()
+    :move_crates(good, way, crates) => move_crates(edit after, good, way, crates)
+  }
+
+  after
+}
+
+// Moves up to `crates` crates. It's only a refusal if not even one can be moved.
+fn move_crates(edit current: Game, good: Good, way: Way, crates: Int) {
+  move_crate(edit current, good, way)
+  for _ in 1..crates {
+    move_crate(edit current, good, way) catch _ { break }
+  }
+}
+
+fn move_crate(edit current: Game, good: Good, way: Way) {
+  match way {
+    :into_pack => if current.is_in_town() { current.buy(good) } else { current.fetch(good) }
+    :out_of_pack => if current.is_in_town() { current.sell(good) } else { current.store(good) }
+  }
+}
