@@ -19,8 +19,9 @@ pub type Mode =
   | making_camp
   | flooding(Column)  // The flood has reached this column.
   | retiring
-  | retired
+  | retired(is_best: Bool)
   | quitting
+  | starting_over
 
 pub data App {
   game: Game,
@@ -29,6 +30,8 @@ pub data App {
   earlier: List<Game> = [],
   // The move that she made in each of those games.
   moves: List<Move> = [],
+  // The most that she has retired with in this valley.
+  best: Size? = none,
   mode: Mode = :walking,
   // The flood that's drawn over the map.
   forecast: Flood? = none,
@@ -159,6 +162,14 @@ pub fn App.finish_flood(edit self) {
   @forecast = none
   @message = story.spring_news(flood, outcome)
 }
+
+pub fn App.retire(edit self) {
+  is_best = if @best is some(best) { @game.purse > best } else { true }
+  if is_best { @best = @game.purse }
+  @switch_to(:retired(is_best))
+}
+
+pub fn App.start_over(edit self) { self = App { game: Game.new(@game.seed), best: @best } }
 
 pub fn App.handle_goods(edit self) {
   if @game.is_wading() {

@@ -59,18 +59,22 @@ fn retire_dialog(edit app: App) {
     )
     ui.label("y retire   n not yet", style: hint)
 
-    if ui.is_pressed(:char('y')) { app.switch_to(:retired) }
+    if ui.is_pressed(:char('y')) { app.retire() }
     if is_declined() { app.switch_to(:walking) }
   })
 }
 
-fn ending_dialog(edit app: App) {
+fn ending_dialog(edit app: App, is_best: Bool) {
   ui.dialog("ending", "{game.last_summer} summers in valley {app.game.seed}", gap: 1, () => {
     ui.label("You made {story.coins(app.game.purse)}.", style: Style { bold: true })
     ui.text(story.retirement(app.game.purse))
+    if app.best is some(best) {
+      ui.label(if is_best { story.new_best } else { story.best(best) })
+    }
+
     ui.label("r this valley again   v next valley   q quit", style: hint)
 
-    if ui.is_pressed(:char('r')) { app = App.new(app.game.seed) }
+    if ui.is_pressed(:char('r')) { app.start_over() }
     if ui.is_pressed(:char('v')) { app = App.new(app.game.seed +% 1) }
     if ui.is_pressed(:char('q')) { ui.quit() }
   })
@@ -84,7 +88,17 @@ fn quit_dialog(edit app: App) {
     ui.label("y quit   r start over   n keep playing", style: hint)
 
     if ui.is_pressed(:char('y')) { ui.quit() }
-    if ui.is_pressed(:char('r')) { app = App.new(app.game.seed) }
+    if ui.is_pressed(:char('r')) { app.switch_to(:starting_over) }
+    if is_declined() { app.switch_to(:walking) }
+  })
+}
+
+fn start_over_dialog(edit app: App) {
+  ui.dialog("start over", "Start over?", gap: 1, () => {
+    ui.text("This game will be discarded. That leaves your best purse alone.")
+    ui.label("y start over   n keep playing", style: hint)
+
+    if ui.is_pressed(:char('y')) { app.start_over() }
     if is_declined() { app.switch_to(:walking) }
   })
 }

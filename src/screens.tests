@@ -7,6 +7,15 @@ import ./grid
 import ./map_view
 import ./view
 
+// README.md's first trade in valley 7, from after the help until she's ready to camp.
+pub const first_trade = "\rt\rhhhhhjjjjjjjjdldldjjh"
+
+// A whole game of camping in town, which makes 30 coins.
+pub const idle_game: Text = "wy\r".repeat(9) + "wy"
+
+// A whole game in valley 7 that makes 100 coins.
+pub const trading_game: Text = first_trade + "wy\rjjjjjjjlllllllll\rs\r" + "wy\r".repeat(8) + "wy"
+
 // Returns the text on the screen after these keys are typed.
 pub fn press(edit app: App, keys: Str) -> Text { frame_after(edit app, keys).text() }
 

@@ -78,8 +78,9 @@ fn main_screen(edit app: App) {
     :making_camp => camp_dialog(edit app)
     :flooding(front) => flood_in_progress(edit app, front)
     :retiring => retire_dialog(edit app)
-    :retired => ending_dialog(edit app)
+    :retired(is_best) => ending_dialog(edit app, is_best)
     :quitting => quit_dialog(edit app)
+    :starting_over => start_over_dialog(edit app)
   }
 }
 

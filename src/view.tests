@@ -2,7 +2,7 @@ import random
 import ./fixtures { looped_valley, valley_with_a_worn_neck }
 import ./grid { Cell }
 import ./market { Decree, Fuss, Prices }
-import ./screens { glyph_at, message_on, press, render }
+import ./screens { glyph_at, idle_game, message_on, press, render, trading_game }
 
 // The peddler starts at (10, 0), due north of the loop's neck.
 fn looped_app() -> App { App { game: Game.in_valley(looped_valley(:loam)) } }
@@ -387,6 +387,36 @@ test "after ten summers she retires, and can start again" {
   expect app.game.seed == if again { 1 } else { 2 }
 }
 
+test "a first purse or a larger one becomes her best, and an equal or a smaller one doesn't" {
+  var app = App.new(7)
+  first = press(edit app, idle_game)
+  expect first.contains("You made 30 coins.") and first.contains("That's your best in this valley.")
+
+  equal = press(edit app, "r" + idle_game)
+  expect equal.contains("Your best here is 30 coins.") and not equal.contains("That's your best")
+
+  larger = press(edit app, "r" + trading_game)
+  expect larger.contains("You made 100 coins.") and larger.contains("That's your best")
+  expect not larger.contains("Your best here")
+
+  smaller = press(edit app, "r" + idle_game)
+  expect smaller.contains("You made 30 coins.") and smaller.contains("Your best here is 100 coins.")
+}
+
+test "an empty purse is her best if it's her first" {
+  expect valley_7_after("\rt\r" + idle_game).contains("That's your best")
+  expect valley_7_after("\rt\r" + idle_game + "r\rt\r" + idle_game).contains("best here is 0 coins")
+}
+
+test "the quit box asks before it discards the game, and leaves her best alone" {
+  var app = App.new(7)
+  asked = press(edit app, trading_game + "rjqr")
+  expect asked.contains("Start over?") and asked.contains("99 days")
+  expect press(edit app, each("n", "\x1b")).contains("99 days") and app.mode is :walking
+  expect app.best == 100
+  expect press(edit app, "qry").contains("100 days") and app.best == 100
+}
+
 test "q asks first, since the game isn't saved" {
   expect screen_after("q").contains("won't be saved") and screen_after("qn") == screen_after("")
 }
@@ -435,7 +465,7 @@ test "a terminal that's too small says so, and no key plays" (columns: u8, rows:
 test "a peddler who's ruined can start over without leaving" {
   var app = worn_app()
   expect press(edit app, "\rt\rjjjjjjjjjjjjwy\r").contains("0 coins  pack 0/10")
-  expect press(edit app, "qr").contains("Summer 1/10 in Quibble  100 days left  30 coins")
+  expect press(edit app, "qry").contains("Summer 1/10 in Quibble  100 days left  30 coins")
 }
 
 test "no run of keys breaks the screen" (choices: List<u8>, in_last_summer: Bool) {
