@@ -4,6 +4,7 @@ import ./game { Game, Refusal }
 import ./goods { Good, good_count }
 import ./grid { Cell, Column, Direction }
 import ./moves { Move, Way }
+import ./records { Progress, Record }
 import ./story
 import ./valley { Cover, Valley }
 
@@ -30,6 +31,8 @@ pub data App {
   earlier: List<Game> = [],
   // The move that she made in each of those games.
   moves: List<Move> = [],
+  // Whether she has made a move in this game, even one that she has since undone.
+  has_begun: Bool = false,
   // The most that she has retired with in this valley.
   best: Size? = none,
   mode: Mode = :walking,
@@ -40,6 +43,42 @@ pub data App {
 }
 
 pub fn App.new(seed: u32) -> App { App { game: Game.new(seed) } }
+
+// What to keep of this valley if she leaves it now.
+pub fn App.record(self) -> Record {
+  progress: Progress? = if @mode is :flooding(_) {
+    // She has seen the height of the flood, so it's too late to come back to this summer.
+    (next, news) = after_winter(@game)
+    Progress { summer_start: next, news }
+  } else if @has_begun and @mode is not :retired(_) {
+    Progress { summer_start: @earlier.first() else @game, moves: @moves }
+  } else {
+    none
+  }
+
+  Record { seed: @game.seed, progress, best: @best }
+}
+
+// Takes up the record's game, or starts a new one if it has none. Fails with a Refusal if the
+// record has a move that she couldn't have made.
+pub fn App.resume(record: Record) -> App {
+  progress = record.progress else return App { game: Game.new(record.seed), best: record.best }
+
+  var earlier = List<Game>(), current = copy progress.summer_start
+  for move in progress.moves {
+    next = move.made_in(current)
+    earlier.push(replace(edit current, next))
+  }
+
+  App {
+    game: current,
+    earlier,
+    moves: progress.moves,
+    has_begun: true,
+    best: record.best,
+    message: progress.news else story.resumed,
+  }
+}
 
 pub fn App.switch_to(edit self, mode: Mode) {
   @mode = mode
@@ -84,6 +123,7 @@ fn App.attempt(edit self, move: Move) -> Bool {
 
   @earlier.push(replace(edit @game, next))
   @moves.push(move)
+  @has_begun = true
   @message.clear()
   true
 }
@@ -153,14 +193,20 @@ pub fn App.spread_flood(edit self, front: Column) {
 pub fn App.finish_flood(edit self) {
   claim game.has_wintered(old @game, old @game.valley.spring(@game.coming_flood()), @game)
 
-  flood = @game.coming_flood()
-  outcome = @game.outcome(@game.valley.spring(flood))
-  @game.pass_winter(flood)
+  (@game, @message) = after_winter(@game)
   @earlier.clear()
   @moves.clear()
+  @has_begun = true
   @mode = :walking
   @forecast = none
-  @message = story.spring_news(flood, outcome)
+}
+
+// The next summer's game, and the news of its spring.
+fn after_winter(before: Game) -> (Game, Text) {
+  flood = before.coming_flood()
+  var after = copy before
+  after.pass_winter(flood)
+  (after, story.spring_news(flood, before.outcome(before.valley.spring(flood))))
 }
 
 pub fn App.retire(edit self) {
