@@ -1,6 +1,7 @@
 // The peddler and all that she can do. This module knows nothing about the screen.
 part earthworks, seasons, storing, trade
 
+import bytes { Bytes }
 import random
 import ./erosion { Flood, Soil }
 import ./goods { Good, Load }
@@ -69,6 +70,8 @@ pub type Game {
     } else {
       Market.under(year_after(@seed, @summer - 1).1).prices
     }
+
+pub Game is Bytes
 
 pub fn Game.new(seed: u32) -> Game {
   var rng = random.new(seed)

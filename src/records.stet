@@ -1,4 +1,6 @@
 // What's kept of a valley between runs of the program.
+import bytes { Bytes }
+import crc
 import ./game { Game }
 import ./moves { Move }
 
@@ -11,3 +13,26 @@ pub data Progress {
 }
 
 pub data Record { seed: u32, progress: Progress? = none, best: Size? = none }
+
+pub fn Record.is_empty(self) -> Bool { @progress is none and @best is none }
+
+// What a valley's file holds, followed by a checksum.
+pub data Entry { record: Record, played: Moment }
+pub Entry is Bytes { is_saved = true }
+
+const checksum_size = 4
+
+pub fn Entry.to_bytes(self) -> List<u8> {
+  var contents = bytes.encode(self)
+  contents.put_be32(crc.crc32(0, contents))
+  contents
+}
+
+// Returns none if the contents were cut short or altered, or are another valley's.
+pub fn Entry.from_bytes(contents: [u8], seed: u32) -> Entry? {
+  end = try Size.of(contents.size - checksum_size)
+  if contents.be32(end) != crc.crc32(0, contents[..end]) { return none }
+
+  entry = try bytes.try_decode<Entry>(contents[..end])
+  if entry.record.seed == seed { entry } else { none }
+}

@@ -1,6 +1,7 @@
 // The river's channel, and the border that it makes.
 part proofs/river
 
+import bytes { Bytes }
 import ./grid { Cell, Direction, Row, height, width }
 
 // Quibble is north of the river, and Cavil is south of it.
@@ -16,6 +17,8 @@ pub fn Kingdom.other(self) -> Kingdom {
 // `course` lists the channel's cells, from upstream to downstream.
 pub type River { pub readonly course: List<Cell> }
   claim is_channel(@course)
+
+pub River is Bytes
 
 // A channel runs from the west edge to the east edge with no gap. It never crosses or runs
 // alongside itself, so it has no forks. It may meet itself at a corner, and the land that it shuts
