@@ -12,6 +12,13 @@ pub data Progress {
   news: Text? = none,
 }
 
+// The game as she left it. Fails with a Refusal if there's a move that she couldn't have made.
+pub fn Progress.game(self) -> Game {
+  var current = copy @summer_start
+  for move in @moves { current = move.made_in(current) }
+  current
+}
+
 pub data Record { seed: u32, progress: Progress? = none, best: Size? = none }
 
 pub fn Record.is_empty(self) -> Bool { @progress is none and @best is none }
@@ -28,11 +35,17 @@ pub fn Entry.to_bytes(self) -> List<u8> {
   contents
 }
 
-// Returns none if the contents were cut short or altered, or are another valley's.
+// Returns none if the contents were cut short or altered, are another valley's or can't be played.
 pub fn Entry.from_bytes(contents: [u8], seed: u32) -> Entry? {
   end = try Size.of(contents.size - checksum_size)
   if contents.be32(end) != crc.crc32(0, contents[..end]) { return none }
 
   entry = try bytes.try_decode<Entry>(contents[..end])
-  if entry.record.seed == seed { entry } else { none }
+  if entry.record.seed != seed { return none }
+  if entry.record.progress is some(progress) {
+    played = progress.game() catch _ { return none }
+    if played.seed != seed { return none }
+  }
+
+  entry
 }

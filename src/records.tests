@@ -29,3 +29,12 @@ test "an entry that's cut short anywhere, made longer or has any one byte change
 test "one valley's entry isn't read as another's" {
   expect Entry.from_bytes(entry_after("").to_bytes(), 8) is none
 }
+
+test "an entry whose game is another valley's, or breaks the rules, isn't read" {
+  var entry = entry_after("")
+  entry.record.progress = each(
+    Progress { summer_start: Game.new(8) },
+    Progress { summer_start: Game.new(7), moves: [:walk(:north)] },
+  )
+  expect Entry.from_bytes(entry.to_bytes(), 7) is none
+}

@@ -1,0 +1,87 @@
+// The folder where games are kept. Each valley has one file, so that retiring ends the game and
+// sets her best in one write. Beside it is an empty one, which the copy that has the valley open
+// locks.
+import io
+import settings
+import ./records { Entry, Record }
+
+// Why a valley can't be opened.
+pub type Obstacle = unreadable(seed: u32, path: Text) | in_play(seed: u32)
+
+// Returns none if there's no folder to use.
+fn home() -> Path? {
+  (settings.path("RIVER_HOME") else settings.path("HOME/.let-the-river-carry-it")) catch _ { none }
+}
+
+pub fn file_name(seed: u32) -> Text { "valley-{seed}.kept" }
+
+fn path_of(folder: Path, seed: u32) -> Path { "{folder}/{file_name(seed)}" }
+
+// Returns none if the valley has no file.
+fn read_file(folder: Path, seed: u32) -> List<u8>? {
+  io.read(path_of(folder, seed)) catch io.Error { reason: :missing, .. } { none }
+}
+
+// A valley that this copy of the program has open. Dropping it lets another copy open the valley.
+pub type Slot {
+  seed: u32,
+  folder: Path?,
+  lock: io.Lock? = none,
+  // All that this copy may write over, which is what it last read and what it has written since.
+  // There can be two, since a save that fails may still have replaced the file.
+  known: List<List<u8>> = [],
+}
+
+// Returns the valley's slot, and what's kept there. If the folder can't be used, the slot isn't
+// locked, and each save tries again.
+pub fn open(seed: u32) -> (Slot, Record) {
+  var slot = Slot { seed, folder: home() }
+  folder = slot.folder else return (slot, Record { seed })
+  slot.take_lock(folder) catch e {
+    if e.reason is :busy { fail Obstacle.in_play(seed) }
+    if not (io.exists(path_of(folder, seed)) catch _ { false }) { return (slot, Record { seed }) }
+  }
+
+  unreadable = Obstacle.unreadable(seed, path_of(folder, seed).display())
+  found = read_file(folder, seed) catch _ { fail unreadable }
+  contents = found else return (slot, Record { seed })
+  entry = Entry.from_bytes(contents, seed) else fail unreadable
+  slot.known = [contents]
+  (slot, entry.record)
+}
+
+pub fn Slot.is_locked(self) -> Bool { @lock is not none }
+
+// A lock on a file that has been removed keeps nobody out, so then it's taken again.
+fn Slot.take_lock(edit self, folder: Path) {
+  path: Path = "{folder}/valley-{@seed}.lock"
+  if @is_locked() and io.exists(path) { return }
+
+  io.make_folders(folder)
+  @lock = io.lock(path, 0s)
+}
+
+// Returns true once the record is on the disk. A kill or a power cut leaves the old one or the new.
+pub fn Slot.save(edit self, record: Record) -> Bool {
+  require record.seed == @seed
+
+  folder = @folder else return false
+  {
+    @take_lock(folder)
+    found = read_file(folder, @seed)
+    if found is some(contents) and not @known.has(contents) { return false }
+
+    if record.is_empty() {
+      io.remove(path_of(folder, @seed))
+    } else {
+      contents = Entry { record, played: Clock.now() }.to_bytes()
+      @known.retain(version => found == version)
+      @known.push(contents)
+      io.save(path_of(folder, @seed), contents)
+    }
+
+    true
+  } catch _ {
+    false
+  }
+}
