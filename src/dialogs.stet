@@ -75,7 +75,7 @@ fn ending_dialog(edit app: App, is_best: Bool) {
     ui.label("r this valley again   v next valley   q quit", style: hint)
 
     if ui.is_pressed(:char('r')) { app.start_over() }
-    if ui.is_pressed(:char('v')) { app = App.new(app.game.seed +% 1) }
+    if ui.is_pressed(:char('v')) { app.next_valley = app.game.seed +% 1 }
     if ui.is_pressed(:char('q')) { ui.quit() }
   })
 }
@@ -83,7 +83,7 @@ fn ending_dialog(edit app: App, is_best: Bool) {
 fn quit_dialog(edit app: App) {
   ui.dialog("quit", "Quit?", gap: 1, () => {
     ui.text(
-      "This game won't be saved. To come back to this valley, give the program its number, {app.game.seed}."
+      "This game is kept, from its first move. To come back to this valley, give the program its number, {app.game.seed}."
     )
     ui.label("y quit   r start over   n keep playing", style: hint)
 

@@ -4,10 +4,15 @@
 import cli
 import io
 import screen_io { ScreenIo }
+import system
+import tasks
 import terminal
 import extra/term_ui as ui
 import ./app { App }
-import ./view
+import ./folder { Obstacle }
+import ./keeper { Desk, Keeper }
+import ./session
+import ./story
 
 // A game of trade across a border that follows a wandering river.
 data Options {
@@ -27,9 +32,16 @@ fn run_on_screen(edit app: App) -> ui.Ending {
   // No key of the game's uses Alt, so Esc and a quick second key are always two keys.
   options = ui.Options { uses_alt: false }
   (ending, received) = terminal.full_screen(time_to_stop, screen => with ScreenIo = screen.io() {
-    ui.run(edit app, options, (edit draft, edit provider) => with ui.View = edit provider {
-      view.show(edit draft)
-    })
+    ending = tasks.cancel_when(
+      () => ui.run(edit app, options, (edit draft, edit provider) => with ui.View = edit provider {
+        session.show(edit draft)
+      }),
+      keeper.keep_saving,
+    )
+
+    // This is done while signals are still caught, since a closed terminal may send more than one.
+    session.finish(app)
+    ending
   })
 
   // If a signal stopped the program, it exits by that signal once main has returned.
@@ -37,10 +49,18 @@ fn run_on_screen(edit app: App) -> ui.Ending {
   ending
 }
 
-fn main() -> u8 {
-  options = cli.read<Options>("river") catch e { return cli.report(e) }
-  var app = App.new(options.seed else u32(Random.below(random_seeds)))
-  app.switch_to(:reading_help)
+fn refuse(obstacle: Obstacle) -> u8 {
+  match obstacle {
+    :unreadable(seed, path) => io.report(1, "river: Valley {seed} can't be read from {path}")
+    :in_play(_) => io.report(1, "river: {system.unquoted_line(story.obstacle(obstacle))}")
+  }
+}
+
+fn play(seed: u32?) -> u8 {
+  var app = session.enter(seed else u32(Random.below(random_seeds))) catch obstacle {
+    return refuse(obstacle)
+  }
+
   ending = run_on_screen(edit app) catch e {
     return io.report(1, "river: can't use the terminal: {e}")
   }
@@ -49,4 +69,9 @@ fn main() -> u8 {
     :quit => 0
     :interrupted => 130  // as a shell reports Ctrl-C
   }
+}
+
+fn main() -> u8 {
+  options = cli.read<Options>("river") catch e { return cli.report(e) }
+  with Keeper = Desk.new() { play(options.seed) }
 }

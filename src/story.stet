@@ -1,5 +1,6 @@
 // The sentences that tell the player what has happened.
 import ./erosion { Flood }
+import ./folder { Obstacle }
 import ./game { Outcome }
 import ./market { Decree }
 import ./river { Kingdom }
@@ -18,6 +19,13 @@ pub const new_best = "That's your best in this valley."
 pub fn coins(count: Int) -> Text { count.with_noun("coin", "coins") }
 
 pub fn best(purse: Int) -> Text { "Your best here is {coins(purse)}." }
+
+pub fn obstacle(why: Obstacle) -> Text {
+  match why {
+    :unreadable(seed, _) => "Valley {seed} can't be read from {folder.file_name(seed)}."
+    :in_play(seed) => "Valley {seed} is already being played."
+  }
+}
 
 // `floods` are those that would leave the channel in the cell that she has dug.
 pub fn dug(floods: [Flood]) -> Text {

@@ -382,9 +382,12 @@ test "after ten summers she retires, and can start again" {
   expect press(edit app, "n").contains("Summer 10/10")
   expect press(edit app, "wy").contains("You made 30 coins")
 
-  again = each(true, false)
-  expect press(edit app, if again { "r" } else { "v" }).contains("Summer 1/10")
-  expect app.game.seed == if again { 1 } else { 2 }
+  if each(true, false) {
+    expect press(edit app, "r").contains("Summer 1/10") and app.game.seed == 1
+  } else {
+    _ = press(edit app, "v")
+    expect app.next_valley == 2  // session.tests follows her there.
+  }
 }
 
 test "a first purse or a larger one becomes her best, and an equal or a smaller one doesn't" {
@@ -417,8 +420,8 @@ test "the quit box asks before it discards the game, and leaves her best alone" 
   expect press(edit app, "qry").contains("100 days") and app.best == 100
 }
 
-test "q asks first, since the game isn't saved" {
-  expect screen_after("q").contains("won't be saved") and screen_after("qn") == screen_after("")
+test "q asks first, and says that the game is kept" {
+  expect screen_after("q").contains("game is kept") and screen_after("qn") == screen_after("")
 }
 
 test "the flood sweeps in from the west, can't be undone as it does, and ends by itself" {

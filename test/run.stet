@@ -22,6 +22,7 @@ fn main() {
     rows: 24,
     columns: 80,
     input_permit: exec.any_input(),
+    settings: [exec.EnvVar { name: "RIVER_HOME", value: "games" }],
   }
 
   :started(child) = exec.start("{program} 7", options) else panic("it didn't start")

@@ -1,0 +1,86 @@
+// Keeps the open valley's file up to date. Saves are made beside the view, so that no key waits for
+// the disk unless it has to.
+import tasks
+import ./folder { Slot }
+import ./records { Record }
+
+// The pause after each save, which is also how soon one that failed is tried again. A kill mustn't
+// cost more than a second's moves.
+const save_interval = 200ms
+
+// This is woken whenever the Desk changes.
+pub const changed = tasks.Notify.new()
+
+pub shared port Keeper = Desk { switch_to, post, is_due, is_busy, start_save, end_save }
+
+pub type Desk {
+  // A save takes the slot while it runs, so there's only one at a time.
+  slot: Slot? = none,
+  // What the open valley's file should hold.
+  latest: Record? = none,
+  // Whether that has yet to be saved.
+  needs_saving: Bool = false,
+}
+
+pub fn Desk.new() -> Desk { Desk {} }
+
+fn Desk.switch_to(edit self, take slot: Slot, take record: Record) {
+  self = Desk { needs_saving: not slot.is_locked(), slot, latest: record }
+  changed.wake_all()
+}
+
+// Says what to keep from now on.
+fn Desk.post(edit self, take record: Record) {
+  if @latest == record { return }
+
+  @latest = record
+  @needs_saving = true
+  changed.wake_all()
+}
+
+fn Desk.is_due(self) -> Bool { @needs_saving }
+
+fn Desk.is_busy(self) -> Bool { @latest is not none and @slot is none }
+
+fn Desk.start_save(edit self) -> (Slot, Record)? {
+  if not @needs_saving { return none }
+
+  record = try @latest
+  slot = try @slot.take()
+  @needs_saving = false
+  (slot, record)
+}
+
+fn Desk.end_save(edit self, take slot: Slot, is_saved: Bool) {
+  @slot = slot
+  if not is_saved { @needs_saving = true }
+  changed.wake_all()
+}
+
+// Opens a valley, and closes the one that was open. If it fails, that one stays open.
+pub fn open(seed: u32) -> Record {
+  (slot, record) = folder.open(seed)
+  _ = save()
+  Keeper.switch_to(slot, record)
+  record
+}
+
+// Returns true once all that has been posted is on the disk, or false if it couldn't be saved. It
+// carries on after a signal.
+pub fn save() -> Bool {
+  as_cleanup(() => {
+    if not changed.wait_until(() => not Keeper.is_busy()) { return false }
+    var (slot, record) = Keeper.start_save() else return true
+    is_saved = slot.save(record)
+    Keeper.end_save(slot, is_saved)
+    is_saved
+  })
+}
+
+// Runs until it's canceled.
+pub fn keep_saving() {
+  while changed.wait_until(() => Keeper.is_due()) {
+    _ = save()
+    if tasks.sleep(save_interval) is not :woke { return }
+  }
+}

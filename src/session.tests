@@ -1,0 +1,138 @@
+// These tests run the real main on a simulated machine, with a disk and a terminal for each copy.
+import server/scenarios { CommandResult, run_command, wait, write_file }
+import ./main
+import ./screens { first_trade, glyph_at, idle_game, message_on, trading_game }
+import ./terminals { kept_bytes, kill, launch, quit, screen_of, type_until }
+
+fn in_empty_folder(scene: fn()) {
+  scenarios.run(main.main, autostart: false, settings: ["RIVER_HOME=games"], scene)
+}
+
+const resumed = "You take up where you left off."
+
+fn ditches(screen: Str) -> Int { screen.count("══") }
+
+test "she comes back to the game as she left it, with all that she could undo" with scenarios {
+  in_empty_folder(() => {
+    quit(launch("7", "\r{first_trade}\rhhhh\rf", "LOW FLOOD"))
+
+    back = launch("7", "", resumed)
+    screen = screen_of(back)
+    expect screen.starts_with("Summer 1/10 in Quibble  64 days left  0 coins  pack 6/10")
+    expect not screen.contains("FLOOD") and glyph_at(screen, 6, 10) == "@]" and ditches(screen) == 3
+    expect type_until(back, "uuuu", "pack 10/10").contains("64 days")
+    expect ditches(type_until(back, "uuuu", "74 days")) == 2
+  })
+}
+
+test "a kill as the flood shows brings her back to the next summer, and its news" with scenarios {
+  in_empty_folder(() => {
+    kill(launch("7", "\r{first_trade}wy", "USUAL FLOOD"))
+
+    back = launch("7", "", "Summer 2/10 in Cavil  100 days left  0 coins  pack 10/10")
+    screen = screen_of(back)
+    expect screen.contains("salt      -    3   10   12")
+    expect message_on(screen) == "A usual flood. Duty free: 10 wool changed country!"
+    _ = type_until(back, "u", "nothing to undo")
+    quit(back)
+    _ = launch("7", "", resumed)
+  })
+}
+
+test "however she leaves in midstream, she comes back wading with the duty unpaid" with scenarios {
+  in_empty_folder(() => {
+    first = launch("7", "\r\rt\rjjjjj", "91 days")
+    match each(0..5) {
+      0 => first.signal(:hup)
+      1 => first.signal(:term)
+      2 => first.close_input()
+      3 => first.type_text("\x03")
+      else => first.type_text("qy")
+    }
+
+    expect first.wait_for_exit(1s) is not none
+    back = launch("7", "", "Summer 1/10 in Quibble  91 days left  0 coins  pack 10/10")
+    expect screen_of(back).contains("The river: the border")
+    expect type_until(back, "j", "can't pay the duty").contains("91 days")
+    expect not type_until(back, "kk", "in Quibble  87 days").contains("The river")
+  })
+}
+
+test "her best is remembered from one run to the next" with scenarios {
+  in_empty_folder(() => {
+    kill(launch("7", "\r" + idle_game, "That's your best in this valley."))
+    kill(launch("7", "\r" + idle_game, "Your best here is 30 coins."))
+    third = launch("7", "\r" + trading_game, "That's your best in this valley.")
+    _ = type_until(third, "rj", "99 days")
+    _ = type_until(third, "qry", "100 days")
+    quit(third)
+
+    fourth = launch("7", "", "The trick.")
+    _ = type_until(fourth, "\r" + idle_game, "Your best here is 100 coins.")
+  })
+}
+
+test "a valley that she leaves without a move isn't kept" with scenarios {
+  in_empty_folder(() => {
+    quit(launch("9", "\rfk", "no farther"))
+    expect kept_bytes(9) is none
+  })
+}
+
+test "v takes up the next valley's game or starts one, and lets go of this valley" with scenarios {
+  in_empty_folder(() => {
+    has_game = each(true, false)
+    if has_game { quit(launch("8", "\rll", "98 days")) }
+    first = launch("7", "\r{idle_game}v", "Summer 1/10")
+    expect screen_of(first).contains(if has_game { "98 days" } else { "100 days" })
+    expect screen_of(first).contains(resumed) == has_game
+    _ = type_until(first, "q", "number, 8.")
+    _ = launch("7", "\r" + idle_game, "Your best here is 30 coins.")
+  })
+}
+
+test "a valley is refused while another copy has it, until that one is killed" with scenarios {
+  in_empty_folder(() => {
+    refusal = CommandResult { exit_code: 1, stderr: "river: Valley 7 is already being played.\n" }
+    first = launch("7", "", "The trick.")
+    expect run_command("7") == refusal
+    _ = type_until(first, "\rj", "99 days")
+    wait(2s)
+    expect run_command("7") == refusal
+    _ = launch("8", "\rll", "98 days")
+    kill(first)
+    _ = launch("7", "", "99 days")
+  })
+}
+
+// Cuts the valley's file to half its length, or changes one of its bytes.
+fn damage(seed: u32) -> List<u8> {
+  var contents = kept_bytes(seed) else panic("nothing is kept")
+  middle = contents.size / 2
+  if each(true, false) { contents.truncate(middle) } else { contents[middle] ^= 1 }
+  write_file("games/valley-{seed}.kept", contents)
+  contents
+}
+
+test "a damaged file is named and left as it is, and other valleys still work" with scenarios {
+  in_empty_folder(() => {
+    quit(launch("4", "\rll", "98 days"))
+    quit(launch("7", "\rj", "99 days"))
+    damaged = damage(7)
+    refused = run_command("7")
+    expect refused.exit_code == 1 and refused.stderr.contains("games/valley-7.kept")
+    expect kept_bytes(7) == damaged
+    _ = launch("4", "", "98 days")
+  })
+}
+
+test "if v is refused, she's told why and stays at the ending" with scenarios {
+  in_empty_folder(() => {
+    other = launch("8", "\rll", "98 days")
+    first = launch("7", "\r{idle_game}v", "Valley 8 is already being played.")
+    quit(other)
+    damaged = damage(8)
+    expect type_until(first, "v", "Valley 8 can't be read").contains("You made 30 coins.")
+    expect kept_bytes(8) == damaged and run_command("7").stderr.contains("already being played")
+  })
+}
