@@ -40,6 +40,8 @@ pub data App {
   forecast: Flood? = none,
   // What came of the last key.
   message: Text = "",
+  // Whether she has to be told that the game isn't being saved.
+  is_unsaved: Bool = false,
   // The valley that she has just asked to go on to.
   next_valley: u32? = none,
 }

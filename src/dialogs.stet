@@ -82,9 +82,16 @@ fn ending_dialog(edit app: App, is_best: Bool) {
 
 fn quit_dialog(edit app: App) {
   ui.dialog("quit", "Quit?", gap: 1, () => {
-    ui.text(
-      "This game is kept, from its first move. To come back to this valley, give the program its number, {app.game.seed}."
-    )
+    ui.column(() => {
+      if app.is_unsaved {
+        ui.label("{story.unsaved}.", style: alarm)
+      } else {
+        ui.label("This game is kept, from its first move.")
+      }
+
+      ui.text("To come back to this valley, give the program its number, {app.game.seed}.")
+    })
+
     ui.label("y quit   r start over   n keep playing", style: hint)
 
     if ui.is_pressed(:char('y')) { ui.quit() }

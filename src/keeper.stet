@@ -9,9 +9,12 @@ import ./records { Record }
 const save_interval = 200ms
 
 // This is woken whenever the Desk changes.
-pub const changed = tasks.Notify.new()
+const changed = tasks.Notify.new()
 
-pub shared port Keeper = Desk { switch_to, post, is_due, is_busy, start_save, end_save }
+// This is woken only when `is_failing` changes, so that other saves cause no redrawing.
+pub const failing_changed = tasks.Notify.new()
+
+pub shared port Keeper = Desk { switch_to, post, is_due, is_busy, is_failing, start_save, end_save }
 
 pub type Desk {
   // A save takes the slot while it runs, so there's only one at a time.
@@ -20,12 +23,15 @@ pub type Desk {
   latest: Record? = none,
   // Whether that has yet to be saved.
   needs_saving: Bool = false,
+  // Whether the last save failed, or if there has been none, whether the folder couldn't be used.
+  has_failed: Bool = false,
 }
 
 pub fn Desk.new() -> Desk { Desk {} }
 
 fn Desk.switch_to(edit self, take slot: Slot, take record: Record) {
-  self = Desk { needs_saving: not slot.is_locked(), slot, latest: record }
+  has_failed = not slot.is_locked()
+  self = Desk { slot, latest: record, needs_saving: has_failed, has_failed }
   changed.wake_all()
 }
 
@@ -42,6 +48,8 @@ fn Desk.is_due(self) -> Bool { @needs_saving }
 
 fn Desk.is_busy(self) -> Bool { @latest is not none and @slot is none }
 
+fn Desk.is_failing(self) -> Bool { @has_failed }
+
 fn Desk.start_save(edit self) -> (Slot, Record)? {
   if not @needs_saving { return none }
 
@@ -53,6 +61,8 @@ fn Desk.start_save(edit self) -> (Slot, Record)? {
 
 fn Desk.end_save(edit self, take slot: Slot, is_saved: Bool) {
   @slot = slot
+  if @has_failed == is_saved { failing_changed.wake_all() }
+  @has_failed = not is_saved
   if not is_saved { @needs_saving = true }
   changed.wake_all()
 }

@@ -30,7 +30,7 @@ const time_to_stop = 5s
 // Takes over the terminal, runs the view until it ends, and then puts the terminal back.
 fn run_on_screen(edit app: App) -> ui.Ending {
   // No key of the game's uses Alt, so Esc and a quick second key are always two keys.
-  options = ui.Options { uses_alt: false }
+  options = ui.Options { uses_alt: false, redraw_on: keeper.failing_changed }
   (ending, received) = terminal.full_screen(time_to_stop, screen => with ScreenIo = screen.io() {
     ending = tasks.cancel_when(
       () => ui.run(edit app, options, (edit draft, edit provider) => with ui.View = edit provider {

@@ -25,10 +25,12 @@ pub fn enter(seed: u32) -> App {
 // draws, so this all happens before the screen changes.
 pub fn show(edit app: App) {
   Keeper.post(app.record())
-  if app.must_be_kept_first() { _ = keeper.save() }
   if app.next_valley.take() is some(seed) {
     { app = open(seed) } catch Obstacle(obstacle) { app.message = story.obstacle(obstacle) }
   }
+
+  // While saves are failing she's being told so, and trying again is left to the keeper.
+  app.is_unsaved = Keeper.is_failing() or (app.must_be_kept_first() and not keeper.save())
 
   // Nothing is saved while Ctrl-Z has the program stopped.
   ui.intercept_keys(event => {

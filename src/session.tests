@@ -1,6 +1,9 @@
 // These tests run the real main on a simulated machine, with a disk and a terminal for each copy.
-import server/scenarios { CommandResult, run_command, wait, write_file }
+import server/scenarios {
+  CommandResult, read_file, remove_file, run_command, set_disk_fault, wait, write_file,
+}
 import ./main
+import ./records { Entry, Progress, Record }
 import ./screens { first_trade, glyph_at, idle_game, message_on, trading_game }
 import ./terminals { kept_bytes, kill, launch, quit, screen_of, type_until }
 
@@ -134,5 +137,129 @@ test "if v is refused, she's told why and stays at the ending" with scenarios {
     damaged = damage(8)
     expect type_until(first, "v", "Valley 8 can't be read").contains("You made 30 coins.")
     expect kept_bytes(8) == damaged and run_command("7").stderr.contains("already being played")
+  })
+}
+
+const unsaved = "This game isn't being saved"
+
+test "with no folder to use, play goes on and she's told, until there is one" with scenarios {
+  in_empty_folder(() => {
+    write_file("games", "a list")
+    first = launch("7", "", unsaved)
+    expect type_until(first, "\rj", "99 days").contains(unsaved)
+    asked = type_until(first, "q", "Quit?")
+    expect asked.count(unsaved) == 2 and not asked.contains("kept")
+    expect read_file("games") == "a list"
+
+    remove_file("games")
+    expect not type_until(first, "", "This game is kept").contains(unsaved)
+    kill(first)
+    _ = launch("7", "", "99 days")
+  })
+}
+
+test "she's told from the first save that fails until one succeeds" with scenarios {
+  in_empty_folder(() => {
+    first = launch("7", "\rj", "99 days")
+    expect not screen_of(first).contains(unsaved)
+    set_disk_fault(each(:full, :error))
+    _ = type_until(first, "j", unsaved)
+    set_disk_fault(:ok)
+    wait(1s)
+    expect not screen_of(first).contains(unsaved)
+    kill(first)
+    _ = launch("7", "", "98 days")
+  })
+}
+
+test "a camp that can't be saved shows its flood only with the warning" with scenarios {
+  in_empty_folder(() => {
+    first = launch("7", "\rjw", "Camp here")
+    wait(1s)
+    set_disk_fault(:full)
+    _ = type_until(first, "y", "USUAL FLOOD")
+    expect first.terminal_output().cut_text("USUAL FLOOD").0.contains(unsaved)
+  })
+}
+
+test "on a slow disk, a step doesn't wait to be saved but a flood does" with scenarios {
+  in_empty_folder(() => {
+    first = launch("7", "\r", "100 days")
+    set_disk_fault(:slow(2s))
+    _ = type_until(first, "j", "99 days")
+    _ = type_until(first, "j", "98 days")
+    _ = type_until(first, "w", "Camp here")
+    first.type_text("y")
+    expect scenarios.becomes_true(60s, () => screen_of(first).contains("USUAL FLOOD"))
+    kill(first)
+    set_disk_fault(:ok)
+    _ = launch("7", "", "Summer 2/10")
+  })
+}
+
+test "a kill costs less than a second's moves, even if she never pauses" with scenarios {
+  in_empty_folder(() => {
+    first = launch("7", "\r", "100 days")
+    for step in 0..40 {
+      first.type_text(if step % 2 == 0 { "j" } else { "k" })
+      wait(50ms)
+    }
+
+    kill(first)
+    status = screen_of(launch("7", "", resumed)).lines()[0].words().list()
+    expect status[4].to_int() is some(days) and 60 <= days < 80
+  })
+}
+
+// Types the keys, and gives a copy that may have crashed time to act on them.
+fn type_blindly(program: scenarios.HostProcess, keys: Str) {
+  if program.exit_code() is none { program.type_text(keys) }
+  _ = program.wait_for_exit(1s)
+}
+
+test "whatever fails, a spring that she has seen stands unless she was told" with scenarios {
+  in_empty_folder(() => {
+    first = launch("7", "\rjw", "Camp here")
+    simulate(() => type_blindly(first, "y"))
+    first.signal(:kill)
+    _ = first.wait_for_exit(1s)
+
+    (before, after) = first.terminal_output().cut_text("USUAL FLOOD")
+    screen = screen_of(launch("7", "", "Quibble"))
+    if after is not none and not before.contains(unsaved) { expect screen.contains("Summer 2/10") }
+  })
+}
+
+test "whatever fails as she retires, she has either her game or her new best" with scenarios {
+  in_empty_folder(() => {
+    var last = game.Game.new(7)
+    while not last.is_last_summer() { last.pass_winter(last.coming_flood()) }
+    record = Record { seed: 7, progress: Progress { summer_start: last }, best: 20 }
+    write_file("games/valley-7.kept", Entry { record, played: Clock.now() }.to_bytes())
+    program = launch("7", "w", "Retire now?")
+    simulate(() => type_blindly(program, "y"))
+    program.signal(:kill)
+    _ = program.wait_for_exit(1s)
+
+    contents = kept_bytes(7) else panic("the file is gone")
+    entry = Entry.from_bytes(contents, 7) else panic("the file is spoiled")
+    expect entry.record.best == if entry.record.progress is none { 30 } else { 20 }
+    shown = program.terminal_output()
+    if shown.contains("That's your best") and not shown.contains(unsaved) {
+      expect entry.record.best == 30
+    }
+  })
+}
+
+test "of two copies that start at once, just one gets the valley" with scenarios {
+  in_empty_folder(() => {
+    copies = simulate(only: [], () => {
+      started = [0, 1].map(_ => scenarios.start_command("7", has_terminal: true))
+      wait(60s)
+      started
+    })
+
+    expect copies.count(program => program.exit_code() == 1) == 1
+    expect copies.count(program => screen_of(program).contains("The trick.")) == 1
   })
 }

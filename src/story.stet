@@ -14,6 +14,7 @@ pub const last_call = "This is your last summer. Only coins count, so sell all t
 pub const thaw = "The snow melts in the hills, and the river rises…"
 pub const nothing_to_undo = "There's nothing to undo this summer."
 pub const resumed = "You take up where you left off."
+pub const unsaved = "This game isn't being saved"
 pub const new_best = "That's your best in this valley."
 
 pub fn coins(count: Int) -> Text { count.with_noun("coin", "coins") }

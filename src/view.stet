@@ -22,6 +22,7 @@ const flood_beat = 50ms
 const flood_crest = 1500ms
 
 const hint = Style { dim: true }
+const alarm = Style { bold: true, color: :red }
 
 table keys_toward(direction: Direction) -> [Key; 2] {
   :west  => [:left, :char('h')]
@@ -53,7 +54,12 @@ fn too_small() {
 
 fn help_page(edit app: App) {
   ui.column(width: :fixed(min_columns), height: :fixed(min_rows - 1), () => help.show())
-  ui.label("Enter play   q quit", style: hint)
+  ui.row(width: :fixed(min_columns), () => {
+    ui.label("Enter play   q quit", style: hint)
+    ui.spacer()
+    if app.is_unsaved { ui.label(story.unsaved, style: alarm) }
+  })
+
   if ui.is_pressed(:enter) or ui.is_pressed(:escape) { app.switch_to(:walking) }
   if ui.is_pressed(:char('q')) { app.switch_to(:quitting) }
 }
@@ -111,6 +117,8 @@ fn map_and_panels(app: App) {
     })
 
     ui.column(width: :fill, () => {
+      // No dialog reaches this line, and no message needs it.
+      if app.is_unsaved { ui.label(story.unsaved, style: alarm) }
       inspector.show(valley, cell, app.game.stored_at(cell))
       ui.spacer()
       inspector.show_fates(valley, cell)

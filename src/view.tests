@@ -424,6 +424,13 @@ test "q asks first, and says that the game is kept" {
   expect screen_after("q").contains("game is kept") and screen_after("qn") == screen_after("")
 }
 
+test "the warning that the game isn't being saved shows whatever is open, and hides no figure" {
+  var app = App { ..worn_app(), is_unsaved: true }
+  expect prices_on(press(edit app, "")) == [cheap, dear, cheap, dear]
+  keys = each("", "?", "x", "f", "\r", "w", "wy", "qr", "wy\r".repeat(9) + "w", idle_game)
+  expect press(edit app, keys).count("This game isn't being saved") == 1
+}
+
 test "the flood sweeps in from the west, can't be undone as it does, and ends by itself" {
   var app = worn_app(), session = ui.Session.new((80, 24))
   session.send_keys("wyunx")
