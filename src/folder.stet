@@ -3,6 +3,7 @@
 // locks.
 import io
 import settings
+import ./lobby { Listing, Summary }
 import ./records { Entry, Record }
 
 // Why a valley can't be opened.
@@ -20,6 +21,31 @@ fn path_of(folder: Path, seed: u32) -> Path { "{folder}/{file_name(seed)}" }
 // Returns none if the valley has no file.
 fn read_file(folder: Path, seed: u32) -> List<u8>? {
   io.read(path_of(folder, seed)) catch io.Error { reason: :missing, .. } { none }
+}
+
+// Every valley that has a file. There are none if the folder is missing or can't be used.
+pub fn list() -> List<Listing> {
+  folder = home() else return []
+  names = io.list_names(folder) catch _ { return [] }
+  names.filter_map(name => listing_of(folder, try seed_in(name)))
+}
+
+// Returns none unless this is the name of a valley's file.
+fn seed_in(name: Str) -> u32? {
+  seed = try u32.of(try name.trim_prefix("valley-").trim_suffix(".kept").to_int())
+  if file_name(seed) == name { seed } else { none }
+}
+
+// Returns none if the file has gone.
+fn listing_of(folder: Path, seed: u32) -> Listing? {
+  found = read_file(folder, seed) catch _ { return unreadable_listing(folder, seed) }
+  entry = Entry.from_bytes(try found, seed) else return unreadable_listing(folder, seed)
+  Listing { seed, played: entry.played, summary: Summary.of(entry.record) }
+}
+
+fn unreadable_listing(folder: Path, seed: u32) -> Listing {
+  stat = io.stat(path_of(folder, seed)) catch _ { none }
+  Listing { seed, played: stat?.modified.moment() else Moment.epoch(), summary: :unreadable }
 }
 
 // A valley that this copy of the program has open. Dropping it lets another copy open the valley.

@@ -8,39 +8,35 @@ import system
 import tasks
 import terminal
 import extra/term_ui as ui
-import ./app { App }
 import ./folder { Obstacle }
 import ./keeper { Desk, Keeper }
-import ./session
+import ./session { Page }
 import ./story
 
 // A game of trade across a border that follows a wandering river.
 data Options {
-  seed: u32?,  // the number of the valley to play, which is otherwise chosen at random
+  seed: u32?,  // the number of the valley to play, in place of the list of yours or a random one
 }
 
 Options is cli.Cli { seed as "VALLEY" }
-
-// A valley that's chosen at random has a number that's short enough to remember.
-const random_seeds = 100_000
 
 // How long the program has to finish after a signal such as SIGTERM.
 const time_to_stop = 5s
 
 // Takes over the terminal, runs the view until it ends, and then puts the terminal back.
-fn run_on_screen(edit app: App) -> ui.Ending {
+fn run_on_screen(edit page: Page) -> ui.Ending {
   // No key of the game's uses Alt, so Esc and a quick second key are always two keys.
   options = ui.Options { uses_alt: false, redraw_on: keeper.failing_changed }
   (ending, received) = terminal.full_screen(time_to_stop, screen => with ScreenIo = screen.io() {
     ending = tasks.cancel_when(
-      () => ui.run(edit app, options, (edit draft, edit provider) => with ui.View = edit provider {
+      () => ui.run(edit page, options, (edit draft, edit provider) => with ui.View = edit provider {
         session.show(edit draft)
       }),
       keeper.keep_saving,
     )
 
     // This is done while signals are still caught, since a closed terminal may send more than one.
-    session.finish(app)
+    session.finish(page)
     ending
   })
 
@@ -57,11 +53,9 @@ fn refuse(obstacle: Obstacle) -> u8 {
 }
 
 fn play(seed: u32?) -> u8 {
-  var app = session.enter(seed else u32(Random.below(random_seeds))) catch obstacle {
-    return refuse(obstacle)
-  }
+  var page = session.start(seed) catch obstacle { return refuse(obstacle) }
 
-  ending = run_on_screen(edit app) catch e {
+  ending = run_on_screen(edit page) catch e {
     return io.report(1, "river: can't use the terminal: {e}")
   }
 

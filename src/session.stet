@@ -4,8 +4,20 @@ import ./app { App }
 import ./folder { Obstacle }
 import ./game
 import ./keeper { Keeper }
+import ./lobby { Lobby }
 import ./story
 import ./view
+
+pub type Page = choosing(Lobby) | playing(App)
+
+// The page that the program starts on. Fails with an Obstacle if that's a valley that can't be
+// opened.
+pub fn start(seed: u32?) -> Page {
+  if seed is some(number) { return :playing(enter(number)) }
+
+  kept = Lobby.new(folder.list())
+  if kept.listings.is_empty() { :playing(enter(kept.seed_for(:unlisted))) } else { :choosing(kept) }
+}
 
 // Opens a valley, and takes up its game if it has one.
 fn open(seed: u32) -> App {
@@ -15,7 +27,7 @@ fn open(seed: u32) -> App {
 }
 
 // Like `open`, but a new game starts with the help.
-pub fn enter(seed: u32) -> App {
+fn enter(seed: u32) -> App {
   var app = open(seed)
   if not app.has_begun { app.switch_to(:reading_help) }
   app
@@ -23,7 +35,23 @@ pub fn enter(seed: u32) -> App {
 
 // Every pass of the view starts by acting on what the one before it did. A key's last pass only
 // draws, so this all happens before the screen changes.
-pub fn show(edit app: App) {
+pub fn show(edit page: Page) {
+  if edit page is :choosing(kept) and kept.choice.take() is some(choice) {
+    entered = enter(kept.seed_for(choice)) catch obstacle {
+      kept.message = story.obstacle(obstacle)
+      return view.show_lobby(edit kept)
+    }
+
+    page = :playing(entered)
+  }
+
+  match edit page {
+    :choosing(kept) => view.show_lobby(edit kept)
+    :playing(app) => show_game(edit app)
+  }
+}
+
+fn show_game(edit app: App) {
   Keeper.post(app.record())
   if app.next_valley.take() is some(seed) {
     { app = open(seed) } catch Obstacle(obstacle) { app.message = story.obstacle(obstacle) }
@@ -41,7 +69,9 @@ pub fn show(edit app: App) {
   view.show(edit app)
 }
 
-pub fn finish(app: App) {
+// Saves whatever is left to save as the program ends.
+pub fn finish(page: Page) {
+  :playing(app) = page else return
   Keeper.post(app.record())
   _ = keeper.save()
 }

@@ -140,6 +140,75 @@ test "if v is refused, she's told why and stays at the ending" with scenarios {
   })
 }
 
+// The words of each valley's line in the list.
+fn listed(screen: Str) -> List<Text> {
+  screen.lines()
+    .filter(line => line.contains(" Valley "))
+    .map(line => line.words().list().join(" "))
+}
+
+test "with nothing kept, a random valley starts with the help" with scenarios {
+  in_empty_folder(() => {
+    quit(launch("9", "", "The trick."))
+    for name in ["notes", "valley-07.kept", "valley--1.kept", "7"] {
+      write_file("games/{name}", "")
+    }
+
+    _ = launch("", "", "The trick.")
+  })
+}
+
+test "the list has the last played first, and Enter resumes it" with scenarios {
+  in_empty_folder(() => {
+    seven = launch("7", "\r{idle_game}", "That's your best")
+    seven.type_text("q")
+    wait(1s)
+    four = launch("4", "\rll", "98 days")
+    four.type_text("\x03")
+    wait(1s)
+    quit(launch("9", "", "The trick."))
+
+    chooser = launch("", "", "Your valleys")
+    expect listed(screen_of(chooser))
+      == ["> Valley 4 summer 1, 98 days, 30 coins", "Valley 7 no game best 30 coins"]
+    expect type_until(chooser, "\r", resumed).contains("98 days")
+    quit(chooser)
+
+    chooser_again = launch("", "j\r", "The trick.")
+    _ = type_until(chooser_again, "\rj", "99 days")
+    quit(chooser_again)
+    expect listed(screen_of(launch("", "", "Your valleys")))[0]
+      == "> Valley 7 summer 1, 99 days, 30 coins best 30 coins"
+  })
+}
+
+test "from the list, n starts a new valley and q quits" with scenarios {
+  in_empty_folder(() => {
+    quit(launch("4", "\rll", "98 days"))
+    quit(launch("", "n\rl", "99 days"))
+    chooser = launch("", "", "Your valleys")
+    expect listed(screen_of(chooser)).size == 2
+    chooser.type_text("q")
+    expect chooser.wait_for_exit(1s) == 0
+  })
+}
+
+test "the list marks a damaged valley, and a refusal leaves her in the list" with scenarios {
+  in_empty_folder(() => {
+    four = launch("4", "\rll", "98 days")
+    wait(1s)
+    quit(launch("7", "\rj", "99 days"))
+    damaged = damage(7)
+
+    chooser = launch("", "", "Your valleys")
+    expect listed(type_until(chooser, "\r", "Valley 7 can't be read from valley-7.kept."))
+      == ["> Valley 7 can't be read", "Valley 4 summer 1, 98 days, 30 coins"]
+    expect type_until(chooser, "j\r", "Valley 4 is already being played.").contains("Your valleys")
+    quit(four)
+    expect type_until(chooser, "\r", resumed).contains("98 days") and kept_bytes(7) == damaged
+  })
+}
+
 const unsaved = "This game isn't being saved"
 
 test "with no folder to use, play goes on and she's told, until there is one" with scenarios {

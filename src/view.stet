@@ -1,5 +1,5 @@
 // What the screen shows, and what each key does.
-part dialogs
+part dialogs, lobby_page
 
 import extra/term_ui as ui
 import extra/tui { Key, Style }
@@ -11,6 +11,7 @@ import ./grid { Column, Direction }
 import ./help
 import ./inspector
 import ./ledger
+import ./lobby { Listing, Lobby }
 import ./map_view
 import ./story
 
@@ -36,12 +37,18 @@ fn is_steered(direction: Direction) -> Bool {
 }
 
 pub fn show(edit app: App) {
-  ui.with_size((columns, rows) => if columns < min_columns or rows < min_rows {
-    too_small()
-  } else if app.mode is :reading_help {
+  if_it_fits(() => if app.mode is :reading_help {
     help_page(edit app)
   } else {
     main_screen(edit app)
+  })
+}
+
+fn if_it_fits(page: fn()) {
+  ui.with_size((columns, rows) => if columns < min_columns or rows < min_rows {
+    too_small()
+  } else {
+    page()
   })
 }
 
