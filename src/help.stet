@@ -5,7 +5,7 @@ import ./erosion { Flood }
 import ./game { last_summer, planting_days, summer_days, wading_days, walking_days }
 
 pub fn show() {
-  ui.column(gap: 1, () => {
+  ui.column(() => {
     ui.label("Let the River Carry It", style: Style { bold: true, color: :cyan }, align: :center)
     topic(
       "The border",
@@ -22,6 +22,11 @@ pub fn show() {
     topic(
       "A summer",
       "has {summer_days} days. A step takes {walking_days}, wading {wading_days} and planting {planting_days}. Digging depends on the soil. Arrows or h j k l walk, and Enter trades or stores. Before you set out, press f to see the forecasts, and x to look around and sketch a ditch.",
+    )
+    ui.spacer()
+    topic(
+      "Your games",
+      "are kept as you play, with your best purse in each valley, in RIVER_HOME or else ~/.let-the-river-carry-it. To come back, give the program a valley's number, or none for a list. Camping is final. Retiring ends a game, and q then r discards one. You're told if a game isn't being saved. A valley is refused if its file is damaged, or another copy is playing it.",
     )
   })
 }

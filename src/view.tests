@@ -462,6 +462,12 @@ test "the help fits on the screen" {
   expect screen_after("?\r") == screen_after("")
 }
 
+test "the help says how games are kept, down to its last words" {
+  page = screen_after("?").words().list().join(" ")
+  expect page.contains("RIVER_HOME") and page.contains("~/.let-the-river-carry-it")
+  expect page.ends_with("another copy is playing it. Enter play q quit")
+}
+
 test "a terminal that's too small says so, and no key plays" (columns: u8, rows: u8) {
   var app = looped_app(), session = ui.Session.new((Int(columns), Int(rows)))
   _ = render(edit session, edit app)
