@@ -1,5 +1,4 @@
 // Joins the view, which uses no files, to the keeper.
-import extra/term_ui as ui
 import ./app { App }
 import ./folder { Obstacle }
 import ./game
@@ -61,11 +60,6 @@ fn show_game(edit app: App) {
   app.is_unsaved = Keeper.is_failing() or (app.must_be_kept_first() and not keeper.save())
 
   // Nothing is saved while Ctrl-Z has the program stopped.
-  ui.intercept_keys(event => {
-    if event is :key(:char('z'), :ctrl) { _ = keeper.save() }
-    false
-  })
-
   view.show(edit app)
 }
 
