@@ -1,45 +1,13 @@
 // Types into the built program, PROGRAM, on a terminal of its own, and checks what it draws.
 // It plays the first trade in README.md, and then waits out the rest of the game.
-import exec
-import net
-import settings
-import tasks
-import extra/tui
-
-// Plays the program's output on `screen`, which is a terminal emulator, until that shows `text`.
-fn wait_for(terminal: net.Conn, edit screen: tui.Pane, text: Str) {
-  while not screen.frame(0).text().contains(text) {
-    output = tasks.limit_waits(10s, () => terminal.next()) catch _ { none }
-    _ = screen.push(output else panic("it didn't show {text}, but {screen.frame(0).text()}"))
-  }
-}
+import ./player { Player }
 
 fn main() {
-  program = settings.program("PROGRAM") else panic("PROGRAM isn't set")
-  options = exec.Start {
-    input: :terminal,
-    output: :terminal,
-    rows: 24,
-    columns: 80,
-    input_permit: exec.any_input(),
-    settings: [exec.EnvVar { name: "RIVER_HOME", value: "games" }],
-  }
-
-  :started(child) = exec.start("{program} 7", options) else panic("it didn't start")
-  terminal = Exec.stream(child, :input) else panic("it has no terminal")
-  var screen = tui.Pane.new(80, 24, 0)
-  wait_for(terminal, edit screen, "Let the River Carry It")
-  terminal.add("\r\rt\rhhhhhjjjjjjjjdldldjjhw".bytes)
-  wait_for(terminal, edit screen, "10 over the border")
-  terminal.add("y".bytes)
-  wait_for(terminal, edit screen, "10 wool changed country")
-  terminal.add("jjjjjjjlllllllll\rs\r".bytes)
-  wait_for(terminal, edit screen, "100 coins")
-  terminal.add("{"wy\r".repeat(8)}wy".bytes)
-  wait_for(terminal, edit screen, "You retire to a rented room")
-  terminal.add("q".bytes)
-
-  // Read to the end, since it can't end while the terminal's buffer is full.
-  while tasks.limit_waits(10s, () => terminal.next()) is not none {}
-  if not exec.wait_for_end(child) is :exited(0) { panic("it didn't end cleanly") }
+  var player = Player.start()
+  player.wait_for("Let the River Carry It")
+  player.type_until("\r\rt\rhhhhhjjjjjjjjdldldjjhw", "10 over the border")
+  player.type_until("y", "10 wool changed country")
+  player.type_until("jjjjjjjlllllllll\rs\r", "100 coins")
+  player.type_until("{"wy\r".repeat(8)}wy", "You retire to a rented room")
+  player.exit_by("q", 0)
 }
