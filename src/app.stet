@@ -46,10 +46,38 @@ pub data App {
   next_valley: u32? = none,
 }
 
+// Whether each of her moves leads from the game before it to the next, and the last to this game.
+pub spec fn App.is_accounted_for(self) -> Bool {
+  @moves.size == @earlier.size
+    and (@has_begun or @moves.is_empty())
+    and every i in 0..@moves.size { leads(@earlier[i], @moves[i], @game_after(i + 1)) }
+}
+
+spec fn leads(before: Game, move: Move, after: Game) -> Bool {
+  move.made_in(before) returns next and identical(next, after)
+}
+
+// The game after the first `count` of this summer's moves.
+spec fn App.game_after(self, count: Int) -> Game {
+  if 0 <= count < @earlier.size { @earlier[count] } else { @game }
+}
+
 pub fn App.new(seed: u32) -> App { App { game: Game.new(seed) } }
 
 // What to keep of this valley if she leaves it now.
 pub fn App.record(self) -> Record {
+  claim result.seed == @game.seed and result.best == @best
+  claim (result.progress is not none)
+    == (@mode is :flooding(_) or (@has_begun and @mode is not :retired(_)))
+
+  // Once a flood shows, all that's kept is the summer after it, with no move to undo.
+  claim if @mode is :flooding(_) {
+    result.progress is some(kept)
+      and kept.moves.is_empty()
+      and kept.summer_start.summer == @game.summer + 1
+      and game.has_wintered(@game, @game.valley.spring(@game.coming_flood()), kept.summer_start)
+  }
+
   progress: Progress? = if @mode is :flooding(_) {
     // She has seen the height of the flood, so it's too late to come back to this summer.
     (next, news) = after_winter(@game)
@@ -69,10 +97,27 @@ pub fn App.must_be_kept_first(self) -> Bool { @mode is :flooding(_) | :retired(_
 // Takes up the record's game, or starts a new one if it has none. Fails with a Refusal if the
 // record has a move that she couldn't have made.
 pub fn App.resume(record: Record) -> App {
+  claim if succeeds {
+    result.is_accounted_for()
+      and result.best == record.best
+      and result.mode is :walking
+      and result.forecast is none
+  }
+
+  claim if succeeds and record.progress is some(kept) {
+    result.moves == kept.moves and identical(result.game_after(0), kept.summer_start)
+  }
+
   progress = record.progress else return App { game: Game.new(record.seed), best: record.best }
 
   var earlier = List<Game>(), current = copy progress.summer_start
-  for move in progress.moves {
+  for done, move in progress.moves {
+    invariant earlier.size == done
+    invariant identical(if done == 0 { current } else { earlier[0] }, progress.summer_start)
+    invariant every i in 0..done {
+      leads(earlier[i], progress.moves[i], if i + 1 < done { earlier[i + 1] } else { current })
+    }
+
     next = move.made_in(current)
     earlier.push(replace(edit current, next))
   }
@@ -85,6 +130,24 @@ pub fn App.resume(record: Record) -> App {
     best: record.best,
     message: progress.news else story.resumed,
   }
+}
+
+// If she comes back to a summer, its game and all that she could undo are as she left them.
+pub proof fn she_finds_it_as_she_left_it(left: App) {
+  require left.is_accounted_for(), left.has_begun, left.mode is not :flooding(_) | :retired(_)
+  claim if App.resume(left.record()) returns back {
+    identical(back.game, left.game) and identical(back.earlier, left.earlier)
+  }
+
+  if App.resume(left.record()) returns back { same_moves_same_games(left, back, left.moves.size) }
+}
+
+proof fn same_moves_same_games(a: App, b: App, count: Size) {
+  require a.is_accounted_for(), b.is_accounted_for(), a.moves == b.moves, count <= a.moves.size
+  require identical(a.game_after(0), b.game_after(0))
+  claim every i in 0..=count { identical(a.game_after(i), b.game_after(i)) }
+
+  if count > 0 { same_moves_same_games(a, b, count - 1) }
 }
 
 pub fn App.switch_to(edit self, mode: Mode) {
@@ -122,6 +185,8 @@ pub fn Survey.toggle(edit self, cover: Cover, real: Valley) {
 fn App.attempt(edit self, move: Move) -> Bool {
   claim result or identical(@game, old @game)
   claim @earlier == if result { old @earlier + [old @game] } else { old @earlier }
+  claim if (old self).is_accounted_for() { @is_accounted_for() }
+  claim @best == old @best
 
   next = move.made_in(@game) catch refusal {
     @message = refusal.message
@@ -141,6 +206,9 @@ pub fn App.undo(edit self) {
   } else {
     @earlier + [@game] == old @earlier
   }
+
+  claim if (old self).is_accounted_for() { @is_accounted_for() }
+  claim @best == old @best
 
   previous = @earlier.pop() else {
     @message = story.nothing_to_undo
@@ -199,6 +267,7 @@ pub fn App.spread_flood(edit self, front: Column) {
 
 pub fn App.finish_flood(edit self) {
   claim game.has_wintered(old @game, old @game.valley.spring(@game.coming_flood()), @game)
+  claim @is_accounted_for() and @best == old @best
 
   (@game, @message) = after_winter(@game)
   @earlier.clear()
@@ -217,12 +286,19 @@ fn after_winter(before: Game) -> (Game, Text) {
 }
 
 pub fn App.retire(edit self) {
+  claim @best == max(old @best else 0, @game.purse) and identical(@game, old @game)
+  claim @mode == :retired(@best != old @best)
+
   is_best = if @best is some(best) { @game.purse > best } else { true }
   if is_best { @best = @game.purse }
   @switch_to(:retired(is_best))
 }
 
-pub fn App.start_over(edit self) { self = App { game: Game.new(@game.seed), best: @best } }
+pub fn App.start_over(edit self) {
+  claim @best == old @best and @game.seed == old @game.seed and not @has_begun
+
+  self = App { game: Game.new(@game.seed), best: @best }
+}
 
 pub fn App.handle_goods(edit self) {
   if @game.is_wading() {

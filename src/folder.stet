@@ -91,6 +91,12 @@ fn Slot.take_lock(edit self, folder: Path) {
 pub fn Slot.save(edit self, record: Record) -> Bool {
   require record.seed == @seed
 
+  // It never writes over or removes anything that this copy didn't itself read or write.
+  spec known = old @known
+  claim before io.save(_, _, _) { last read_file returned was and is_among(was, known) }
+  claim before io.remove(_, _) { last read_file returned was and is_among(was, known) }
+  claim if result { io.save returned _ or io.remove returned _ }
+
   folder = @folder else return false
   {
     @take_lock(folder)
@@ -110,4 +116,8 @@ pub fn Slot.save(edit self, record: Record) -> Bool {
   } catch _ {
     false
   }
+}
+
+spec fn is_among(found: List<u8>?, known: [List<u8>]) -> Bool {
+  if found is some(contents) { known.has(contents) } else { true }
 }

@@ -13,6 +13,9 @@ import ./keeper { Desk, Keeper }
 import ./session { Page }
 import ./story
 
+// Files are written only by a save, and by making the folder and a lock.
+claim never uses files except [files.read, folder.Slot.save, folder.Slot.take_lock]
+
 // A game of trade across a border that follows a wandering river.
 data Options {
   seed: u32?,  // the number of the valley to play, in place of the list of yours or a random one

@@ -49,3 +49,8 @@ pub fn Entry.from_bytes(contents: [u8], seed: u32) -> Entry? {
 
   entry
 }
+
+// What's read from a file that nobody has touched is just what was written there.
+pub proof fn an_entry_reads_back(entry: Entry, seed: u32) {
+  claim if Entry.from_bytes(entry.to_bytes(), seed) is some(found) { identical(found, entry) }
+}

@@ -51,6 +51,13 @@ pub fn show(edit page: Page) {
 }
 
 fn show_game(edit app: App) {
+  // A flood or an ending is drawn only after a save, or else with the warning.
+  claim before view.show(shown) {
+    if shown.mode is :flooding(_) | :retired(_) {
+      shown.is_unsaved or last keeper.save returned true
+    }
+  }
+
   Keeper.post(app.record())
   if app.next_valley.take() is some(seed) {
     { app = open(seed) } catch Obstacle(obstacle) { app.message = story.obstacle(obstacle) }

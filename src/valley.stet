@@ -1,7 +1,7 @@
 // The floodplain: its river and its ground, and what a spring flood does to them.
 import ./bends
 import ./erosion { Bank, Flood, Soil }
-import ./grid { Cell, Direction, cell_count, height }
+import ./grid { Cell, Direction, cell_count, height, width }
 import ./river { Kingdom, River }
 import ./routing { Spread, Water }
 
@@ -34,11 +34,14 @@ pub fn Valley.plot(self, cell: Cell) -> Plot { @plots[cell.index()] }
 
 // The north and south edges are dry rock, with no ditch to let the water in.
 pub spec fn Valley.is_walled(self) -> Bool {
-  every cell: Cell {
-    if cell.y == 0 or cell.y == height - 1 {
-      @plot(cell).soil == :rock and @plot(cell).cover != :ditch and not @river.covers(cell)
-    }
+  // A kept game is tested against this as it's read, which can't be done for `every cell: Cell`.
+  every x in 0..width {
+    @is_wall(Cell { x, y: 0 }) and @is_wall(Cell { x, y: height - 1 })
   }
+}
+
+spec fn Valley.is_wall(self, cell: Cell) -> Bool {
+  @plot(cell).soil == :rock and @plot(cell).cover != :ditch and not @river.covers(cell)
 }
 
 pub fn Valley.roots_at(self, cell: Cell) -> u8 {
