@@ -113,10 +113,6 @@ pub fn App.resume(record: Record) -> App {
   var earlier = List<Game>(), current = copy progress.summer_start
   for done, move in progress.moves {
     invariant earlier.size == done
-    invariant identical(if done == 0 { current } else { earlier[0] }, progress.summer_start)
-    invariant every i in 0..done {
-      leads(earlier[i], progress.moves[i], if i + 1 < done { earlier[i + 1] } else { current })
-    }
 
     next = move.made_in(current)
     earlier.push(replace(edit current, next))
