@@ -6,10 +6,10 @@ summers. Leave your goods inside a loop of the river, see that the spring flood 
 they've changed country by staying still, which is duty free.
 
     stet build
-    tmp/main        # a valley chosen at random
+    tmp/main        # the list of your valleys, or one chosen at random if you have none
     tmp/main 7      # valley number 7, with the same floods and decrees each time
 
-It needs a UTF-8 terminal of at least 80 by 24, and looks best in color. A game isn't saved.
+It needs a UTF-8 terminal of at least 80 by 24, and looks best in color.
 
 | Key | What it does |
 |-|-|
@@ -19,13 +19,36 @@ It needs a UTF-8 terminal of at least 80 by 24, and looks best in color. A game 
 | `x` | Look at any cell, and sketch ditches and willows to see what they'd do |
 | `f` | Show what a low, a usual or a high flood would do |
 | `u` | Undo a move of this summer's |
-| `w` | Camp where you stand until spring |
-| `?`, `q` | Explain the game, or quit |
+| `w` | Camp where you stand until spring, or retire in the tenth summer |
+| `?`, `q` | Explain the game, or quit or start over |
 
 **A first trade,** in valley 7. Press Enter to leave the help. Buy all the wool that you can (Enter,
 `t`, Enter). Walk five cells west and eight south, to the neck of a loop. Dig three cells eastward
 (`d` `l` `d` `l` `d`), step into the loop (`j` `j` `h`) and camp (`w` `y`). You wake in Cavil, whose
 town pays 100 coins for the wool. Carrying it over would have cost 60 in duty.
+
+## Your games
+Each valley keeps one game under way, from its first move, and your best purse. They're in the folder
+that RIVER_HOME names, or if that's unset or empty, `.let-the-river-carry-it` in your home folder.
+Valley 7's file is `valley-7.kept`, beside an empty `valley-7.lock`. Nothing is written anywhere else.
+
+- **Leaving.** Quitting, Ctrl-C and closing the terminal lose no move. A program that's killed
+  outright loses at most the last second's, if the disk keeps up, and never spoils what was kept.
+- **Coming back.** Give a valley's number, and you're walking where you left off, with all that you
+  could undo. With no number you get a list, with the last played first. Up and down (or `k` and `j`)
+  choose, Enter plays, `n` starts a valley that's not listed, and `q` quits.
+- **Springs.** Saying `y` to camping is final. If you leave during the flood, you come back to the
+  next summer, and the spring's news.
+- **Ending.** Retiring ends the game, and a first purse or a larger one becomes your best. Then `r`
+  plays the valley again, and `v` goes on to the next one, or to your game there. To discard a game,
+  press `q` `r` `y`, which leaves your best alone.
+- **A file that's cut short or altered** is never played or written over. The list says "can't be
+  read", and giving that valley's number names the file and exits with 1. Put back a good copy, or
+  remove it to start afresh, which gives up your best there too.
+- **A valley that's open in another copy** is refused likewise, until that copy leaves it or is killed.
+  From the list or by `v`, either refusal shows on the screen, and you stay where you are.
+- **If saving fails,** or there's no folder to use, play goes on. The screen and the quit box say "This
+  game isn't being saved" until a save succeeds.
 
 ## What's proved
 - **The river** is always one unbroken channel from the west edge to the east, which never forks or
@@ -54,6 +77,16 @@ town pays 100 coins for the wool. Carrying it over would have cost 60 in duty.
 - **A winter** leads to the next summer, with a hundred days and full stalls.
 - **Prices and duties** are the usual ones in the first summer. After that they're set by the previous
   summer's decree alone, which changes only its own good. Nothing that you do changes them.
+- **Coming back.** Making a move, undoing one and wintering each keep a true account of the summer's
+  moves. If a game is taken up from such an account, it and all that you could undo are just as they
+  were. A file that's untouched is never read as anything but what was written.
+- **Springs and leaving.** Once a flood shows, the game that's to be kept is the summer after it, with
+  no move to undo. A flood or an ending is only drawn once the saving has reported success, or else
+  with the warning turned on.
+- **Your best.** Retiring makes it the larger of your best and your purse. Moves, undo, winters and
+  starting over leave it alone, and it passes unchanged into what's to be kept and back.
+- **Files** are changed only by a save, or to make the folder and a lock. A save replaces or removes a
+  file only if it has just found there what this copy had read or written.
 
 ## What's only tested
 - That a forecast reaches the screen: each mark on its cell, each line beside the right flood, and
@@ -66,6 +99,10 @@ town pays 100 coins for the wool. Carrying it over would have cost 60 in duty.
 - That what you're told as you dig comes true.
 - The usual prices, what each decree does to them, and that its proclamation tells you all of that.
 - That the river pays much better than carrying does.
+- That what's to be kept reaches the disk, and can be taken up again. The tests quit, interrupt, hang
+  up on and kill the program, and fail the disk or cut the power during a camp and a retirement.
+- That a damaged file is refused. They try every length, and changes to every byte.
+- That only one copy has a valley open, that the warning comes and goes, and the list.
 - The rest of the screen, sketches, and what each key does. That includes marking every store on the
   map.
 
@@ -74,3 +111,5 @@ town pays 100 coins for the wool. Carrying it over would have cost 60 in duty.
   and that search isn't proved to end.
 - That there's no winter after the tenth summer.
 - Coins and days can't go below zero or overflow, by their types, where that isn't proved.
+- That a kept game matches its checksum, is this valley's, and has only moves that the rules allow.
+- That the program touches no file outside its folder.
