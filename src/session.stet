@@ -66,7 +66,6 @@ fn show_game(edit app: App) {
   // While saves are failing she's being told so, and trying again is left to the keeper.
   app.is_unsaved = Keeper.is_failing() or (app.must_be_kept_first() and not keeper.save())
 
-  // Nothing is saved while Ctrl-Z has the program stopped.
   view.show(edit app)
 }
 
