@@ -1,9 +1,10 @@
 # Notes
 
 ## Open questions about the spec
-1. **Does coming back to a valley only to look count as playing it?** Today it doesn't: the list is
-   in the order in which what's kept of each valley last changed. The alternative is that opening a
-   valley moves it to the top.
+1. **May `g` take a pack of goods over the other kingdom's land, where that's quickest?** Today it
+   doesn't. She has to arrive with the same purse, and duty is always due on what she carries across
+   (rule 3), so with goods she takes the quickest way that never lands there. The alternatives are to
+   charge the duty both ways, or to waive it for a trip.
 
 ## Rules that must always hold
 1. The river is always one unbroken channel, from the west edge of the map to the east, and it never
@@ -24,6 +25,8 @@
 11. My best purse in a valley is one that I retired with there, and it never goes down.
 12. Whatever is cut short or altered is never played or written over, and the program writes nowhere
     but in its own folder.
+13. `g` either leaves me in my own side's town, or changes nothing.
+14. The days that its message gives are the days that the trip costs.
 
 ## Other rules that a player would notice
 The help page gives the rule for erosion and the days that things take.
@@ -56,6 +59,8 @@ The help page gives the rule for erosion and the days that things take.
   cell, or in the tenth summer that she'll retire first.
 - **Wading.** She stays in the kingdom that she left until she lands in the other. If she can't pay
   the duty she can't land, but she can turn back. Duty is due even on a kingdom's own goods.
+- **A trip to town** may cut across the other kingdom only if her pack is empty. With any crate in it
+  she keeps to her own kingdom and the river, and both of the trip's messages count that way's days.
 - **Camping.** If she winters on ground that changes country, she and her pack change country free of
   duty. If the water takes her camp, or she winters in the river, she loses her pack and starts the
   summer in the town of the kingdom that she was in. Unused days are lost.
@@ -80,6 +85,8 @@ The help page gives the rule for erosion and the days that things take.
 - **A game under way** begins with her first step, trade, ditch, willow or camp, and lasts until she
   retires or starts over, even if she undoes every move. Looking and refused moves don't begin one.
   A valley with no game and no best purse isn't kept or listed.
+- **The list** is in the order in which what's kept of each valley last changed, so coming back to a
+  valley only to look doesn't move it up.
 - **The spring's news** greets her only if she left during the flood, and only once.
 - **The help** opens a valley with no game under way, whether it's given by number or chosen from the
   list. It's skipped after `r` and `v`.
