@@ -1,5 +1,5 @@
 // The peddler and all that she can do. This module knows nothing about the screen.
-part earthworks, seasons, storing, trade
+part earthworks, seasons, storing, trade, trips
 
 import bytes { Bytes }
 import random
@@ -32,6 +32,7 @@ pub table Refusal   | message: Str {
   no_coins          | "You can't afford that."
   no_coins_for_duty | "You can't pay the duty, so the customs men won't let you ashore."
   not_in_town       | "There's no market here."
+  already_in_town   | "You're in town already."
   not_made_here     | "That's only for sale across the river."
   sold_out          | "That's sold out until next summer."
   pack_is_full      | "Your pack is full."
