@@ -227,6 +227,15 @@ pub fn App.walk(edit self, direction: Direction) {
   }
 }
 
+pub fn App.go_to_town(edit self) {
+  days = @game.days_to_town()
+  if @attempt(:go_to_town) {
+    @message = story.arrival(@game.side, days)
+  } else if days > @game.days {
+    @message = story.too_far(days, @game.days)
+  }
+}
+
 pub fn App.next_forecast(edit self) {
   @forecast = if @forecast is some(flood) { Flood.all.get(Int(flood) + 1) } else { :low }
 }

@@ -54,7 +54,10 @@ test "leaving after every move makes no difference to a whole game" {
   set_time_limit(120s)
   seed = u32(each(0..4))
   var rng = random.new(seed), stayed = App.new(seed), left = App.new(seed)
-  steps: List<Text> = ["j", "jj", "k", "h", "l", "d", "p", "u", "\rt\r", "\rh\r", "\rjl\r", "wy"]
+  var steps: List<Text> = [
+    "j", "jj", "k", "h", "l", "d", "p", "u", "\rt\r", "\rh\r", "\rjl\r", "wy",
+  ]
+  if each(false, true) { steps.push("g") }
   while stayed.best is none {
     keys = rng.choice(steps) else panic("there are steps")
     _ = press(edit stayed, keys)

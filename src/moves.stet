@@ -6,7 +6,12 @@ import ./grid { Direction }
 pub type Way = into_pack | out_of_pack
 
 // Each is what one press of `u` takes back.
-pub type Move = walk(Direction) | dig | plant | move_crates(good: Good, way: Way, crates: Int)
+pub type Move =
+  | walk(Direction)
+  | dig
+  | plant
+  | move_crates(good: Good, way: Way, crates: Int)
+  | go_to_town
 
 // The game after this move. Fails with a Refusal if the rules don't allow it.
 pub fn Move.made_in(self, before: Game) -> Game {
@@ -16,6 +21,7 @@ pub fn Move.made_in(self, before: Game) -> Game {
     :dig => after.dig()
     :plant => after.plant()
     :move_crates(good, way, crates) => move_crates(edit after, good, way, crates)
+    :go_to_town => after.go_to_town()
   }
 
   after

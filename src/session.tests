@@ -28,6 +28,28 @@ test "she comes back to the game as she left it, with all that she could undo" w
   })
 }
 
+test "she comes back to the end of a trip, and one u takes it back" with scenarios {
+  in_empty_folder(() => {
+    quit(launch("7", "\rhhhhhg", "90 days"))
+
+    back = launch("7", "", resumed)
+    expect screen_of(back).contains("90 days") and screen_of(back).contains("Quibble market")
+    expect glyph_at(type_until(back, "u", "95 days"), 5, 0) == "@ "
+  })
+}
+
+// The last release without `g` wrote this, after the first trade's walk, a store and a willow.
+const kept_before_trips: [u8] = embed "testdata/before-trips.kept"
+
+test "a game that was kept before there were trips still opens" with scenarios {
+  in_empty_folder(() => {
+    write_file("games/valley-7.kept", kept_before_trips)
+    back = launch("7", "", "61 days left  0 coins  pack 9/10")
+    _ = type_until(back, "g", "47 days")
+    _ = type_until(back, "uuu", "64 days left  0 coins  pack 10/10")
+  })
+}
+
 test "a kill as the flood shows brings her back to the next summer, and its news" with scenarios {
   in_empty_folder(() => {
     kill(launch("7", "\r{first_trade}wy", "USUAL FLOOD"))

@@ -53,6 +53,14 @@ pub fn crossing(kingdom: Kingdom, duty: Int) -> Text {
   "{kingdom.title}'s customs men count every crate, and charge you {coins(duty)}."
 }
 
+pub fn arrival(kingdom: Kingdom, days: Int) -> Text {
+  "You reach {kingdom.title}'s market in {days.with_noun("day", "days")}."
+}
+
+pub fn too_far(days: Int, days_left: Int) -> Text {
+  "Town is {days.with_noun("day", "days")} away, and you have {days_left} left."
+}
+
 table flood_news(flood: Flood) -> Str {
   :low   => "A low flood."
   :usual => "A usual flood."

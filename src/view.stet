@@ -170,6 +170,7 @@ fn walking_keys(edit app: App) {
     if is_steered(direction) { app.walk(direction) }
   }
 
+  if ui.is_pressed(:char('g')) { app.go_to_town() }
   if ui.is_pressed(:enter) { app.handle_goods() }
   if ui.is_pressed(:char('d')) { app.dig() }
   if ui.is_pressed(:char('p')) { app.plant() }

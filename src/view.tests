@@ -188,10 +188,13 @@ test "u takes back one move at a time, and skips what was refused" {
 test "whatever she types in a summer, a refusal costs nothing and undo takes it all back" {
   set_time_limit(120s)
   var rng = random.new(each(0..24)), app = worn_app()
+
+  // Trips keep her near town, so half of the runs have none.
+  keys = "jjjjjhlk\r\rttsdpxfu" + each("", "g")
   for _ in 0..40 {
     before = copy app.game
     said = copy app.message
-    key = rng.choice("jjjjjhlk\r\rttsdpxfu".char_list()) else panic("there are keys")
+    key = rng.choice(keys.char_list()) else panic("there are keys")
     _ = press(edit app, "{key}")
     is_refused = app.message != said and game.Refusal.all.any(each => each.message == app.message)
     if is_refused or app.mode is :surveying(_) { expect app.game == before }
@@ -214,6 +217,86 @@ test "the whole of next summer's decree is on the screen" {
 fn valley_7_after(keys: Str) -> Text {
   var app = App.new(7)
   press(edit app, keys)
+}
+
+test "g takes her and her pack to market, and one u takes the whole trip back" {
+  var app = App.new(7)
+  neck = press(edit app, "\rt\rhhhhhjjjjjjjj")
+  expect neck.contains("87 days left")
+
+  screen = press(edit app, "g")
+  expect message_on(screen) == "You reach Quibble's market in 13 days."
+  expect screen.contains("74 days left  0 coins  pack 10/10")
+  expect app.game.at == game.town(:quibble) and app.mode is :walking
+  expect press(edit app, "u") == neck
+}
+
+test "once the river has moved her over the border, g goes to that side's town" {
+  var app = App.new(7)
+  screen = press(edit app, screens.first_trade + "wy\rg")
+  expect message_on(screen) == "You reach Cavil's market in 16 days."
+  expect screen.contains("84 days left")
+  expect press(edit app, "\rs\r").contains("100 coins  pack 0/10")
+}
+
+test "from midstream, g goes back to the side that she left" {
+  var app = App.new(7)
+  expect press(edit app, "\rt\rjjjjj").contains("91 days left") and app.game.is_wading()
+
+  screen = press(edit app, "g")
+  expect message_on(screen) == "You reach Quibble's market in 7 days."
+  expect screen.contains("84 days left  0 coins  pack 10/10") and screen.contains("Quibble market")
+}
+
+test "g cuts across the other kingdom only with an empty pack" {
+  // She wades in from the east at (18, 12), with a wide tongue of Cavil between her and town.
+  keys = "l".repeat(11) + "j".repeat(11) + "hhhjg"
+  expect message_on(valley_7_after(keys)) == "You reach Quibble's market in 22 days."
+
+  laden = valley_7_after("\rl\r" + keys)
+  expect message_on(laden) == "You reach Quibble's market in 28 days."
+  expect laden.contains("42 days left  27 coins  pack 1/10")
+}
+
+test "g may use her last day" {
+  screen = valley_7_after("hhhhh" + "hl".repeat(45) + "g")
+  expect screen.contains("  0 days left") and screen.contains("Quibble market")
+}
+
+test "with too few days, g says how far town is, and isn't a move" {
+  var app = App.new(7)
+  _ = press(edit app, "jphhhh" + "hl".repeat(44))
+  before = copy app
+  expect message_on(press(edit app, "g")) == "Town is 5 days away, and you have 4 left."
+  expect app == App { ..before, message: app.message } and app.game.days == 4
+  expect press(edit app, "u").contains("  5 days left")
+}
+
+test "in town, g says so, and isn't a move" {
+  var app = App.new(7)
+  screen = press(edit app, "g")
+  expect message_on(screen) == "You're in town already." and screen.contains("100 days left")
+  expect press(edit app, "u").contains("nothing to undo") and app.record().is_empty()
+}
+
+test "both of g's messages say 1 day for one" {
+  screen = valley_7_after("gujg")
+  expect message_on(screen) == "You reach Quibble's market in 1 day." and screen.contains("98 days")
+  expect message_on(valley_7_after("jp" + "hl".repeat(48) + "g"))
+    == "Town is 1 day away, and you have 0 left."
+}
+
+test "g does nothing while she looks, reads the help, has a box open or watches a flood" {
+  var app = App.new(7)
+  summers = each("", "wy\r".repeat(9))
+  screen = press(edit app, summers + "hhhhh" + each("x", "?", "\r", "q", "qr", "w", "wy"))
+  before = copy app
+  expect press(edit app, "g") == screen and app == before
+}
+
+test "a g that did nothing isn't saved up for when she walks again" {
+  screen = valley_7_after("hhhhhxgx\rg\r")
+  expect screen.contains("95 days left") and glyph_at(screen, 5, 0) == "@ "
 }
 
 // She spends every winter in town.
