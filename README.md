@@ -14,6 +14,7 @@ It needs a UTF-8 terminal of at least 80 by 24, and looks best in color.
 | Key | What it does |
 |-|-|
 | arrows, or `h` `j` `k` `l` | Walk, or wade |
+| `g` | Go to the town of the kingdom that you're in, by the quickest way that costs no duty. It takes that way's days, and is one move |
 | Enter | Buy and sell in town. Anywhere else, store goods or take them back |
 | `d`, `p` | Dig a ditch, or plant a willow, where you stand |
 | `x` | Look at any cell, and sketch ditches and willows to see what they'd do |

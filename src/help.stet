@@ -21,7 +21,7 @@ pub fn show() {
     )
     topic(
       "A summer",
-      "has {summer_days} days. A step takes {walking_days}, wading {wading_days} and planting {planting_days}. Digging depends on the soil. Arrows or h j k l walk, and Enter trades or stores. Before you set out, press f to see the forecasts, and x to look around and sketch a ditch.",
+      "has {summer_days} days. A step takes {walking_days}, wading {wading_days} and planting {planting_days}. Digging depends on the soil. Arrows or h j k l walk, g goes to your side's town by the quickest way that costs no duty, and Enter trades or stores. Before you set out, press f to see the forecasts, and x to look around and sketch a ditch.",
     )
     ui.spacer()
     topic(

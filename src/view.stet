@@ -163,7 +163,7 @@ fn legend(forecast: Flood?) {
 
 fn walking_keys(edit app: App) {
   ui.label(
-    "←↑↓→ walk  Enter goods  d dig  p plant  x look  f forecast  u undo  w winter",
+    "←↑↓→ walk  g town  Enter goods  d dig  p plant  x look  f floods  u undo  w camp",
     style: hint,
   )
   for direction in Direction.all {

@@ -545,6 +545,12 @@ test "the help fits on the screen" {
   expect screen_after("?\r") == screen_after("")
 }
 
+test "the line of keys and the help both mention g" {
+  expect screen_after("").lines()[23]
+    == "←↑↓→ walk  g town  Enter goods  d dig  p plant  x look  f floods  u undo  w camp"
+  expect screen_after("?").words().list().join(" ").contains("g goes to your side's town")
+}
+
 test "the help says how games are kept, down to its last words" {
   page = screen_after("?").words().list().join(" ")
   expect page.contains("RIVER_HOME") and page.contains("~/.let-the-river-carry-it")

@@ -33,4 +33,13 @@ fn main() {
   for crates in reverse 0..10 { fifth.type_until("u".repeat(51), "pack {crates}/10") }
   fifth.type_until("uuuuuu", "nothing to undo")
   fifth.wait_for("100 days left  30 coins")
+
+  // No summer has room for more trips than these.
+  fifth.type_until("jg".repeat(49) + "j", "  0 days left")
+  fifth.exit_by("\x03", 130)
+
+  var sixth = Player.start()
+  sixth.wait_for("  0 days left")
+  sixth.wait_for("u undo  w camp")
+  sixth.type_until("u".repeat(99), "100 days left")
 }
