@@ -228,6 +228,22 @@ pub fn App.walk(edit self, direction: Direction) {
 }
 
 pub fn App.go_to_town(edit self) {
+  // Either she's in her own side's town after one move, and is told the days that it cost, or
+  // nothing changes but the message.
+  claim if @game.at != old @game.at {
+    @game.at == game.town(old @game.side)
+      and @earlier == old @earlier + [old @game]
+      and @message == story.arrival(old @game.side, old @game.days - @game.days)
+  } else {
+    identical(self, App { ..old self, message: @message })
+  }
+
+  // She's only left outside town if it's too far, and then she's told how far.
+  claim if not @game.is_in_town() {
+    needed = @game.days_to_town()
+    needed > @game.days and @message == story.too_far(needed, @game.days)
+  }
+
   days = @game.days_to_town()
   if @attempt(:go_to_town) {
     @message = story.arrival(@game.side, days)

@@ -1,5 +1,5 @@
 // The peddler and all that she can do. This module knows nothing about the screen.
-part earthworks, seasons, storing, trade, trips
+part earthworks, seasons, storing, trade, trips, proofs/trips
 
 import bytes { Bytes }
 import random
