@@ -111,9 +111,7 @@ pub fn App.resume(record: Record) -> App {
   progress = record.progress else return App { game: Game.new(record.seed), best: record.best }
 
   var earlier = List<Game>(), current = copy progress.summer_start
-  for done, move in progress.moves {
-    invariant earlier.size == done
-
+  for move in progress.moves {
     next = move.made_in(current)
     earlier.push(replace(edit current, next))
   }

@@ -23,6 +23,7 @@ proof fn the_neighbors_decide(game: Game, ways: Ways, cell: Cell, days: Int) {
     == (cell == town(game.side)
       or any next: Cell { cell.touches(next) and is_within(ways, next, days) })
 
+  // A way is known by now just if she could step there and still reach town in time.
   prove every next: Cell {
     is_within(ways, next, days)
       == (game.may_enter(next) and game.can_reach_town(next, days - game.step_days(next)))
