@@ -63,6 +63,11 @@ Valley 7's file is `valley-7.kept`, beside an empty `valley-7.lock`. Nothing is 
 - **Moves.** Walking, digging, planting, buying, selling, storing and taking are each refused just
   when the rules say, and a refusal changes nothing. Otherwise each costs exactly its days or its
   price, and changes nothing that it isn't about. Undo gives back the game as it was before a move.
+- **Trips.** Going to town either leaves you in your own side's town, as one move, or changes nothing
+  but the message. It costs the fewest days in which you could walk and wade there without landing
+  goods in the other kingdom, and there's always such a way. Only an empty pack cuts across that
+  kingdom. Your purse, your pack and all else stay as they were. A trip is refused just when you're in
+  town or short of days, and the days that are put into either message are those that it takes.
 - **Crates.** Buying, selling, storing and taking move exactly one crate. A town's stock goes down by
   what you buy, and up by what you sell back. A spring takes the crates on the ground that it washes
   over, and your pack if you camp there or in the river. It takes no others.
@@ -98,6 +103,7 @@ Valley 7's file is `valley-7.kept`, beside an empty `valley-7.lock`. Nothing is 
 - That the river moves at all, and takes the way of least drag. That isn't always your ditch, even
   through a neck.
 - That what you're told as you dig comes true.
+- The wording of a trip's messages, and that `g` makes one only while you're walking or wading.
 - The usual prices, what each decree does to them, and that its proclamation tells you all of that.
 - That the river pays much better than carrying does.
 - That what's to be kept reaches the disk, and can be taken up again. The tests quit, interrupt, hang
