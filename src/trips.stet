@@ -9,7 +9,7 @@ pub fn Game.go_to_town(edit self) {
       and (old self).is_quickest_trip(old @days - @days)
   }
 
-  // No trip takes her or her goods to the other kingdom, and none is free.
+  // No trip ends in the other kingdom, or takes no time.
   claim if succeeds {
     @valley.river.kingdom_at(@at) == some(old @side) and @days < old @days
   }
