@@ -52,6 +52,9 @@ Valley 7's file is `valley-7.kept`, beside an empty `valley-7.lock`. Nothing is 
   game isn't being saved" until a save succeeds.
 
 ## What's proved
+These are proofs about the game's rules. That each key makes the right move, and that the screen
+shows the result, is only tested.
+
 - **The river** is always one unbroken channel from the west edge to the east, which never forks or
   runs alongside itself, and every flood finds such a channel. It may meet itself at a corner. No
   flood ever wets a town, and each town stays in its own kingdom.
@@ -64,35 +67,37 @@ Valley 7's file is `valley-7.kept`, beside an empty `valley-7.lock`. Nothing is 
   when the rules say, and a refusal changes nothing. Otherwise each costs exactly its days or its
   price, and changes nothing that it isn't about. Undo gives back the game as it was before a move.
 - **Trips.** Going to town either leaves you in your own side's town, as one move, or changes nothing
-  but the message. It costs the fewest days in which you could walk and wade there without landing
-  goods in the other kingdom, and there's always such a way. Only an empty pack cuts across that
-  kingdom. Your purse, your pack and all else stay as they were. A trip is refused just when you're in
-  town or short of days, and the days that are put into either message are those that it takes.
-- **Crates.** Buying, selling, storing and taking move exactly one crate. A town's stock goes down by
-  what you buy, and up by what you sell back. A spring takes the crates on the ground that it washes
-  over, and your pack if you camp there or in the river. It takes no others.
+  but the message. It takes the quickest way, which may cross the other kingdom only if your pack is
+  empty. It costs that way's days, and nothing else. There's always a way, so a trip is refused just
+  when you're in town or short of days. The days that you're told are the days that it takes.
+- **Crates.** Buying, selling, storing or taking a crate moves just that crate. A town's stock goes
+  down by what you buy, and up by what you sell back. A spring takes the crates on the ground that it
+  washes over, and your pack if you camp there or in the river. It takes no others. Trading and
+  storing are proved a crate at a time: that `t` and `s` move all that they can is only tested.
 - **Banks.** A bank's bend and roots are measured as NOTES.md says, and a straight reach has no bend.
   Whether it gives way, and how its wear builds up, follow from its bend, soil, roots and wear and
   the flood's height. A flood washes over the old bed, the ditches and the banks that give way, and
   nothing else. Planting a willow never makes the next flood take a cell that it would have spared.
   A later flood may, since a bank that held can lead the river elsewhere.
-- **Forecasts.** For each height of flood, the mark that's chosen for each cell of the map, the side
-  panel's words for its fate, and the camp box's counts of crates that change country, stay or are
-  lost are all true of the summer that follows such a flood. These proofs stop before anything is
-  drawn.
+- **Forecasts.** Whichever flood comes, it does what was worked out for that height: the mark for each
+  cell of the map, the side panel's words for that cell, and the camp box's counts of crates that
+  change country, stay or are lost.
 - **A winter** leads to the next summer, with a hundred days and full stalls.
 - **Prices and duties** are the usual ones in the first summer. After that they're set by the previous
   summer's decree alone, which changes only its own good. Nothing that you do changes them.
-- **Coming back.** Making a move, undoing one and wintering each keep a true account of the summer's
-  moves. If a game is taken up from such an account, it and all that you could undo are just as they
-  were. A file that's untouched is never read as anything but what was written.
-- **Springs and leaving.** Once a flood shows, the game that's to be kept is the summer after it, with
-  no move to undo. A flood or an ending is only drawn once the saving has reported success, or else
-  with the warning turned on.
-- **Your best.** Retiring makes it the larger of your best and your purse. Moves, undo, winters and
-  starting over leave it alone, and it passes unchanged into what's to be kept and back.
-- **Files** are changed only by a save, or to make the folder and a lock. A save replaces or removes a
-  file only if it has just found there what this copy had read or written.
+- **Coming back.** If a summer that you left opens again, the game and all that you could undo are as
+  they were when it was saved. A file that's untouched is never read as anything but what was written.
+- **Springs and leaving.** Once a flood shows, the game that's to be saved is the summer after it, with
+  no move to undo. A flood or an ending waits for word that the game is saved, or else turns on the
+  warning that it isn't.
+- **Your best.** Retiring makes it the larger of your best and your purse. Moves, undo, winters,
+  starting over and coming back leave it alone.
+- **Files** are changed only by a save, or to make the folder and a lock. A save reads the file first,
+  and replaces or removes it only if it recognizes what's there. That it recognizes just what this
+  copy of the program opened or wrote is only tested.
+
+It isn't proved that your latest game and your best are really on the disk, even when the program
+says that they're kept, or that they'll open again.
 
 ## What's only tested
 - That a forecast reaches the screen: each mark on its cell, each line beside the right flood, and
@@ -106,8 +111,8 @@ Valley 7's file is `valley-7.kept`, beside an empty `valley-7.lock`. Nothing is 
 - The wording of a trip's messages, and that `g` makes one only while you're walking or wading.
 - The usual prices, what each decree does to them, and that its proclamation tells you all of that.
 - That the river pays much better than carrying does.
-- That what's to be kept reaches the disk, and can be taken up again. The tests quit, interrupt, hang
-  up on and kill the program, and fail the disk or cut the power during a camp and a retirement.
+- That your game reaches the disk, and opens again. The tests quit, interrupt, hang up on and kill
+  the program, and fail the disk or cut the power during a camp and a retirement.
 - That a damaged file is refused. They try every length, and changes to every byte.
 - That only one copy has a valley open, that the warning comes and goes, and the list.
 - The rest of the screen, sketches, and what each key does. That includes marking every store on the
