@@ -57,3 +57,56 @@ All of it was with the built program, on a terminal.
   add up: 4 ms at first, 8 after 200 and 46 after 2,000. Ordinary play wouldn't notice.
 
 A full disk, a power cut and files that she may not read weren't tried.
+
+## 2027-01-08, a second review, at 2bba54e
+This looked where the review above didn't. It found one more bug, which is small and needs a disk that
+stalls. The code hasn't changed, so the two above still stand.
+
+### Bug
+1. **On a disk that stalls, closing the terminal loses moves, with no warning.**
+   - Input: with an empty RIVER_HOME, make each sync take three seconds, as a busy disk might:
+     `strace -D -f -o /dev/null -e inject=fsync:delay_enter=3s tmp/main 7`. Press Enter and `h`, wait
+     half a second, and press `hhh`, which leaves 96 days. Close the terminal, and start valley 7.
+   - Right answer: 96 days. README.md says that "closing the terminal" loses no move, as did the
+     ticket on keeping games. Its "if the disk keeps up" is only about being killed outright.
+   - What it did: it resumed with 99 days, in each of three tries. The screen hadn't said that the
+     game wasn't being saved.
+   - Ctrl-C and `q` `y` lost nothing on the same disk. With quicker keys, syncs of two seconds lost
+     moves too, and syncs of a second and a half didn't.
+
+### For the owner to decide
+These look deliberate or slight, but could hurt a player. Each was seen.
+- **A decree's words can mislead after another decree on the same good.** In valley 3's eighth summer,
+  amber sells for 54, and next summer "its price falls a third". It falls to 24, not 36. NOTES.md says
+  that decrees start from the usual figures, but neither the proclamation nor the help does.
+- **She can store goods in a ditch, where every flood takes them.** In valley 7, buy the wool, and
+  press `j` `d` Enter `s` Enter `k`. There's no message, and `[]` hides the ditch. The forecasts and
+  the camp box do warn her.
+- **She can sketch a ditch under her goods,** though she can't dig it until she has moved them.
+- **If the folder can't be used as a valley opens, it shows a new game and no best.** With the folder
+  back, retiring with 30 coins said "That's your best in this valley", though her best was 100. The
+  warning about saving was showing, and the 100 was still kept.
+- **Esc is ignored if `O` or `[` follows at once,** as in Alt-Shift-O, though NOTES.md says "however
+  soon another key follows". Terminals begin other keys with those bytes.
+
+### What was tried
+All of it was with the built program, on a terminal.
+- Erosion, against a model written from NOTES.md, over 346 springs in 40 valleys, with ditches and
+  willows along the banks and sketches of up to 90 cells. It agreed on the panel's figures for 31,925
+  banks, on which look crumbling, on the flooded ground and the least drag in 2,100 forecasts, and on
+  173 messages after digging.
+- A write that's cut short by a size limit, a full or read-only disk, failed syncs, a disk with no
+  locks, and a file or a lock that she may not open. All but the first were errors injected by strace.
+  Each gave the warning or a refusal, and spoiled nothing that was kept.
+- A kill just before a save's rename, and 60 within 20 ms of camping or retiring. No flood or ending
+  that had been shown was lost.
+- The whole folder removed, moved or replaced during play. The default folder, with HOME unset or a
+  link. A folder, a pipe, a broken link or an empty file in place of a valley's file or its lock.
+- 20 games that were kept by the build from before `g` (5a598aa). Both builds showed the same as they
+  resumed, undid, wintered and retired.
+- A list of 500 valleys, which opened in a tenth of a second. Paging, resizing and typing ahead in the
+  list, and a list that another copy had made stale.
+- Clicks and the wheel over the map and in each box, Esc with twelve kinds of key after it, and
+  terminals with 256, 16 or no colors.
+
+A real power cut and a network disk weren't tried.
