@@ -1,10 +1,7 @@
 # Notes
 
 ## Open questions about the spec
-1. **May `g` take a pack of goods over the other kingdom's land, where that's quickest?** Today it
-   doesn't. She has to arrive with the same purse, and duty is always due on what she carries across
-   (rule 3), so with goods she takes the quickest way that never lands there. The alternatives are to
-   charge the duty both ways, or to waive it for a trip.
+None.
 
 ## Rules that must always hold
 1. The river is always one unbroken channel, from the west edge of the map to the east, and it never
