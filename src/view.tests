@@ -341,6 +341,31 @@ test "a crackdown and a glut are proclaimed without figures" {
     == "Next summer, Quibble finds silk rather last year: its price falls a third."
 }
 
+fn screen_in_summer(seed: u32, summer: Int) -> Text {
+  var app = App.new(seed)
+  press(edit app, "wy\r".repeat(summer - 1))
+}
+
+test "a glut that follows a craze or a glut is proclaimed with the figures that she'll find" {
+  glut = "Next summer, Cavil finds amber rather last year: its price is 24, its duty 20."
+  (eighth, ninth) = (screen_in_summer(3, 8), screen_in_summer(3, 9))
+  expect prices_on(eighth)[1] == Prices { home: 14, abroad: 54, duty: 32 }
+  expect news_on(eighth) == glut
+  expect prices_on(ninth)[1] == Prices { home: 14, abroad: 24, duty: 20 }
+  expect news_on(ninth) == glut
+}
+
+test "each kind of decree is proclaimed with its price and its duty, whatever came before it" {
+  (summer, sentence) = each(
+    (3, "Next summer, Cavil craves wool: its price is 15, its duty 9."),
+    (5, "Next summer, Cavil craves amber: its price is 54, its duty 32."),
+    (6, "Next summer, Cavil finds amber impertinent: its price is 36, its duty 40."),
+    (7, "Next summer, Cavil finds amber impertinent: its price is 36, its duty 40."),
+    (9, "Next summer, Quibble finds silk rather last year: its price is 24, its duty 20."),
+  )
+  expect news_on(screen_in_summer(2, summer)) == sentence
+}
+
 // The prices that a player expects next summer, if all that she knows is the usual ones and this
 // sentence.
 fn prices_promised_by(sentence: Str) -> List<Prices> {
