@@ -150,6 +150,14 @@ fn news(current: Game) -> Text {
   }
 }
 
+// The price and duty in a proclamation are the ones that she finds next summer.
+pub proof fn a_proclamation_comes_true(current: Game, next: Game) {
+  require next.seed == current.seed, next.summer == current.summer + 1
+
+  spec found = next.market.prices_of(current.coming_decree().good)
+  claim news(current).ends_with(": its price is {found.abroad}, its duty {found.duty}.")
+}
+
 fn legend(forecast: Flood?) {
   flood = forecast else return ui.label(
     "· sand  - clay  ^ rock  ░ crumbling  ═ ditch  Ψ willow  [] your goods",

@@ -366,23 +366,21 @@ test "each kind of decree is proclaimed with its price and its duty, whatever ca
   expect news_on(screen_in_summer(2, summer)) == sentence
 }
 
-// The prices that a player expects next summer, if all that she knows is the usual ones and this
-// sentence.
+// The prices that a player expects next summer. For the good that's named, she goes by this
+// sentence's figures alone.
 fn prices_promised_by(sentence: Str) -> List<Prices> {
   good = Good.all.first_where(each => sentence.contains(each.name)) else panic("it names no good")
   expect sentence.contains(if good is :wool | :amber { "Cavil" } else { "Quibble" })
 
   var promised: List<Prices> = [cheap, dear, cheap, dear]
   edit prices = promised[Int(good)]
-  if sentence.contains("its price falls a third") { prices.abroad -= prices.abroad / 3 }
-  if sentence.contains("its duty doubles") { prices.duty *= 2 }
-  if figure_after(sentence, "its price rises to ") is some(price) { prices.abroad = price }
-  if figure_after(sentence, "its duty to ") is some(duty) { prices.duty = duty }
+  prices.abroad = figure_after(sentence, "its price is ")
+  prices.duty = figure_after(sentence, "its duty ")
   promised
 }
 
-fn figure_after(sentence: Str, lead: Str) -> u8? {
-  rest = try sentence.cut_text(lead).1
+fn figure_after(sentence: Str, lead: Str) -> u8 {
+  rest = sentence.cut_text(lead).1 else panic("a figure is missing from {sentence}")
   figure(rest.cut(' ').0.trim_chars(ascii_set(",.")))
 }
 
