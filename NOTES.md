@@ -24,6 +24,7 @@ None.
     but in its own folder.
 13. `g` either leaves me in my own side's town, or changes nothing.
 14. The days that its message gives are the days that the trip costs.
+15. The price and duty in a proclamation are the ones that I find next summer.
 
 ## Other rules that a player would notice
 The help page gives the rule for erosion and the days that things take.
@@ -72,9 +73,9 @@ The help page gives the rule for erosion and the days that things take.
   a crate.
 - **Decrees.** From the second summer, a decree changes one good's price abroad, its duty or both,
   for that summer only. It's proclaimed the summer before, in the name of the kingdom that imports the
-  good. A craze raises both, and is proclaimed with both figures. A crackdown doubles the duty, and a
-  glut takes a third off the price, to the nearest coin. Each starts from the usual figures, and a
-  changed duty is charged on both banks.
+  good, with the price and the duty that will apply, and no word of rising or falling. A craze raises
+  both, a crackdown doubles the duty, and a glut takes a third off the price, to the nearest coin. Each
+  starts from the usual figures, and a changed duty is charged on both banks.
 - **Keys.** Esc leaves the help, the looking cursor or a box that she opened, however soon another
   key follows. Alt and a letter count as Esc and that letter. While she looks, `?` and `q` do nothing.
 - **The end.** A game lasts ten summers, and is scored by her purse. There's no spring after the

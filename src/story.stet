@@ -90,13 +90,14 @@ pub fn prospect(outcome: Outcome) -> Text {
 
 pub fn proclamation(decree: Decree) -> Text {
   (kingdom, good) = (decree.good.maker.other().title, decree.good.name)
-  (price, duty) = (decree.prices().abroad, decree.prices().duty)
-  match decree.fuss {
-    :craze =>
-      "Next summer, {kingdom} craves {good}: its price rises to {price}, and its duty to {duty}."
-    :crackdown => "Next summer, {kingdom} finds {good} impertinent: its duty doubles."
-    :glut => "Next summer, {kingdom} finds {good} rather last year: its price falls a third."
+  fuss: Text = match decree.fuss {
+    :craze => "craves {good}"
+    :crackdown => "finds {good} impertinent"
+    :glut => "finds {good} rather last year"
   }
+
+  prices = decree.prices()
+  "Next summer, {kingdom} {fuss}: its price is {prices.abroad}, its duty {prices.duty}."
 }
 
 // Carrying goods makes about 250 coins, and camping in a loop each winter about 1,500. To do much

@@ -322,23 +322,23 @@ const dear = Prices { home: 14, abroad: 36, duty: 20 }
 
 test "a craze for amber is proclaimed with its price and its duty" {
   expect news_on(valley_7_in_summer(2))
-    == "Next summer, Cavil craves amber: its price rises to 54, and its duty to 32."
+    == "Next summer, Cavil craves amber: its price is 54, its duty 32."
   expect prices_on(valley_7_in_summer(3))
     == [cheap, Prices { home: 14, abroad: 54, duty: 32 }, cheap, dear]
 }
 
 test "a craze for salt in the last summer is proclaimed with its price and its duty" {
   expect news_on(valley_7_in_summer(9))
-    == "Next summer, Quibble craves salt: its price rises to 15, and its duty to 9."
+    == "Next summer, Quibble craves salt: its price is 15, its duty 9."
   expect prices_on(valley_7_in_summer(10))
     == [cheap, dear, Prices { home: 3, abroad: 15, duty: 9 }, dear]
 }
 
-test "a crackdown and a glut are proclaimed without figures" {
+test "a crackdown and a glut are proclaimed with the figure that they leave alone too" {
   expect news_on(valley_7_in_summer(1))
-    == "Next summer, Quibble finds salt impertinent: its duty doubles."
+    == "Next summer, Quibble finds salt impertinent: its price is 10, its duty 12."
   expect news_on(valley_7_in_summer(6))
-    == "Next summer, Quibble finds silk rather last year: its price falls a third."
+    == "Next summer, Quibble finds silk rather last year: its price is 24, its duty 20."
 }
 
 fn screen_in_summer(seed: u32, summer: Int) -> Text {
