@@ -204,6 +204,36 @@ test "the list has the last played first, and Enter resumes it" with scenarios {
   })
 }
 
+// The list's lines, as a new copy shows them.
+fn the_list() -> List<Text> {
+  chooser = launch("", "", "Your valleys")
+  lines = listed(screen_of(chooser))
+  kill(chooser)
+  lines
+}
+
+fn order_of_list() -> List<Int> {
+  the_list().filter_map(line => (try line.trim_prefix("> ").words().get(1)).to_int())
+}
+
+test "a valley that she left during a flood keeps its place until she plays it" with scenarios {
+  in_empty_folder(() => {
+    flooded = launch("7", "\rwy", "USUAL FLOOD")
+    flooded.type_text("\x03")
+    expect flooded.wait_for_exit(1s) == 130
+    quit(launch("8", "\rj", "99 days"))
+    expect order_of_list() == [8, 7]
+
+    quit(launch("7", "", "A usual flood."))
+    expect order_of_list() == [8, 7]
+
+    back = launch("7", "", resumed)
+    _ = type_until(back, "j", "99 days")
+    quit(back)
+    expect order_of_list() == [7, 8]
+  })
+}
+
 test "from the list, n starts a new valley and q quits" with scenarios {
   in_empty_folder(() => {
     quit(launch("4", "\rll", "98 days"))
