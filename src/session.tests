@@ -5,7 +5,7 @@ import server/scenarios {
 import ./main
 import ./records { Entry, Progress, Record }
 import ./screens { first_trade, glyph_at, idle_game, message_on, trading_game }
-import ./terminals { kept_bytes, kill, launch, quit, screen_of, type_until }
+import ./terminals { Departure, kept_bytes, kill, launch, leave, quit, screen_of, type_until }
 
 fn in_empty_folder(scene: fn()) {
   scenarios.run(main.main, autostart: false, settings: ["RIVER_HOME=games"], scene)
@@ -66,16 +66,7 @@ test "a kill as the flood shows brings her back to the next summer, and its news
 
 test "however she leaves in midstream, she comes back wading with the duty unpaid" with scenarios {
   in_empty_folder(() => {
-    first = launch("7", "\r\rt\rjjjjj", "91 days")
-    match each(0..5) {
-      0 => first.signal(:hup)
-      1 => first.signal(:term)
-      2 => first.close_input()
-      3 => first.type_text("\x03")
-      else => first.type_text("qy")
-    }
-
-    expect first.wait_for_exit(1s) is not none
+    leave(launch("7", "\r\rt\rjjjjj", "91 days"), each(Departure.all))
     back = launch("7", "", "Summer 1/10 in Quibble  91 days left  0 coins  pack 10/10")
     expect screen_of(back).contains("The river: the border")
     expect type_until(back, "j", "can't pay the duty").contains("91 days")
@@ -231,6 +222,56 @@ test "a valley that she left during a flood keeps its place until she plays it" 
     _ = type_until(back, "j", "99 days")
     quit(back)
     expect order_of_list() == [7, 8]
+  })
+}
+
+// How far she gets in valley 7, from after the help, and what the screen then shows.
+table Stage | keys: Str | shown: Str {
+  walking   | "jjl"     | "97 days"
+  undone    | "juu"     | "nothing to undo"
+  flooding  | "jwy"     | "USUAL FLOOD"
+  wintered  | "wy\r"    | "Summer 2/10"
+  retired   | idle_game | "That's your best"
+}
+
+fn launch_to(stage: Stage) -> scenarios.HostProcess { launch("7", "\r{stage.keys}", stage.shown) }
+
+// What she can do without making a move. Each starts and ends with her walking.
+table Look       | keys: Str {
+  forecast       | "f"
+  sketch         | "xjdlpx"
+  help           | "?\r"
+  goods          | "\rj\r"
+  camp_box       | "wn"
+  quit_box       | "qn"
+  start_over_box | "qrn"
+  refused_move   | "\rs\r"
+}
+
+test "a visit in which she only looks never changes the order of the list" with scenarios {
+  in_empty_folder(() => {
+    leave(launch_to(each(Stage.all)), :ctrl_c)
+    quit(launch("8", "\rj", "99 days"))
+    for departure in Departure.all {
+      visit = launch("7", "\x1b", "u undo")
+      for look in Look.all { type_blindly(visit, look.keys) }
+      leave(visit, departure)
+      expect order_of_list() == [8, 7]
+    }
+  })
+}
+
+test "a visit in which she only looks keeps the order, even if it had no lock at first"
+    with scenarios {
+  in_empty_folder(() => {
+    quit(launch("7", "\rj", "99 days"))
+    quit(launch("8", "\rj", "99 days"))
+    scenarios.main_host().edit_disk((edit disk) => { disk.denied = ["games/valley-7.lock"] })
+    visit = launch("7", "", unsaved)
+    scenarios.main_host().edit_disk((edit disk) => { disk.denied = [] })
+    _ = type_until(visit, "q", "This game is kept")
+    leave(visit, :ctrl_c)
+    expect order_of_list() == [8, 7]
   })
 }
 

@@ -31,6 +31,24 @@ pub fn quit(program: HostProcess) {
   expect program.wait_for_exit(1s) == 0
 }
 
+pub type Departure = quit | ctrl_c | hangup | sigterm | end_of_input
+
+// Asks a copy to end, and doesn't wait for it.
+pub fn depart(program: HostProcess, departure: Departure) {
+  match departure {
+    :quit => program.type_text("qy")
+    :ctrl_c => program.type_text("\x03")
+    :hangup => program.signal(:hup)
+    :sigterm => program.signal(:term)
+    :end_of_input => program.close_input()
+  }
+}
+
+pub fn leave(program: HostProcess, departure: Departure) {
+  depart(program, departure)
+  expect program.wait_for_exit(1s) is not none
+}
+
 pub fn kill(program: HostProcess) {
   program.signal(:kill)
   expect program.wait_for_exit(1s) is not none
