@@ -25,6 +25,7 @@ None.
 13. `g` either leaves me in my own side's town, or changes nothing.
 14. The days that its message gives are the days that the trip costs.
 15. The price and duty in a proclamation are the ones that I find next summer.
+16. A visit in which I only look never changes the order of the list.
 
 ## Other rules that a player would notice
 The help page gives the rule for erosion and the days that things take.
@@ -83,8 +84,8 @@ The help page gives the rule for erosion and the days that things take.
 - **A game under way** begins with her first step, trade, ditch, willow or camp, and lasts until she
   retires or starts over, even if she undoes every move. Looking and refused moves don't begin one.
   A valley with no game and no best purse isn't kept or listed.
-- **The list** is in the order in which what's kept of each valley last changed, so coming back to a
-  valley only to look doesn't move it up.
+- **The list** is in the order in which she last changed each valley's game or best. Reading the
+  spring's news doesn't count, and nor does a file's being written again.
 - **The spring's news** greets her only if she left during the flood, and only once.
 - **The help** opens a valley with no game under way, whether it's given by number or chosen from the
   list. It's skipped after `r` and `v`.

@@ -4,7 +4,7 @@ import ./game { Game, Refusal }
 import ./goods { Good, good_count }
 import ./grid { Cell, Column, Direction }
 import ./moves { Move, Way }
-import ./records { Progress, Record }
+import ./records { Entry, Progress, Record }
 import ./story
 import ./valley { Cover, Valley }
 
@@ -99,6 +99,7 @@ pub fn App.must_be_kept_first(self) -> Bool { @mode is :flooding(_) | :retired(_
 pub fn App.resume(record: Record) -> App {
   claim if succeeds {
     result.is_accounted_for()
+      and result.has_begun == (record.progress is not none)
       and result.best == record.best
       and result.mode is :walking
       and result.forecast is none
@@ -134,6 +135,17 @@ pub proof fn she_finds_it_as_she_left_it(left: App) {
   }
 
   if App.resume(left.record()) returns back { same_moves_same_games(left, back, left.moves.size) }
+}
+
+// Coming back to a valley doesn't count as playing there.
+pub proof fn coming_back_keeps_its_place(kept: Entry, now: Moment) {
+  claim if App.resume(kept.record) returns back and back.game.seed == kept.record.seed {
+    kept.updated(back.record(), now).played == kept.played
+  }
+
+  if App.resume(kept.record) returns back and back.game.seed == kept.record.seed {
+    prove identical(back.record(), kept.record.without_news())
+  }
 }
 
 proof fn same_moves_same_games(a: App, b: App, count: Size) {

@@ -4,7 +4,7 @@
 import io
 import settings
 import ./lobby { Listing, Summary }
-import ./records { Entry, Record }
+import ./records { Entry }
 
 // Why a valley can't be opened.
 pub type Obstacle = unreadable(seed: u32, path: Text) | in_play(seed: u32)
@@ -60,20 +60,22 @@ pub type Slot {
 
 // Returns the valley's slot, and what's kept there. If the folder can't be used, the slot isn't
 // locked, and each save tries again.
-pub fn open(seed: u32) -> (Slot, Record) {
+pub fn open(seed: u32) -> (Slot, Entry) {
   var slot = Slot { seed, folder: home() }
-  folder = slot.folder else return (slot, Record { seed })
+  folder = slot.folder else return (slot, Entry.unplayed(seed))
   slot.take_lock(folder) catch e {
     if e.reason is :busy { fail Obstacle.in_play(seed) }
-    if not (io.exists(path_of(folder, seed)) catch _ { false }) { return (slot, Record { seed }) }
+    if not (io.exists(path_of(folder, seed)) catch _ { false }) {
+      return (slot, Entry.unplayed(seed))
+    }
   }
 
   unreadable = Obstacle.unreadable(seed, path_of(folder, seed).display())
   found = read_file(folder, seed) catch _ { fail unreadable }
-  contents = found else return (slot, Record { seed })
+  contents = found else return (slot, Entry.unplayed(seed))
   entry = Entry.from_bytes(contents, seed) else fail unreadable
   slot.known = [contents]
-  (slot, entry.record)
+  (slot, entry)
 }
 
 pub fn Slot.is_locked(self) -> Bool { @lock is not none }
@@ -87,9 +89,9 @@ fn Slot.take_lock(edit self, folder: Path) {
   @lock = io.lock(path, 0s)
 }
 
-// Returns true once the record is on the disk. A kill or a power cut leaves the old one or the new.
-pub fn Slot.save(edit self, record: Record) -> Bool {
-  require record.seed == @seed
+// Returns true once the entry is on the disk. A kill or a power cut leaves the old one or the new.
+pub fn Slot.save(edit self, entry: Entry) -> Bool {
+  require entry.record.seed == @seed
 
   // It never writes over or removes anything that this copy didn't itself read or write.
   spec known = old @known
@@ -103,10 +105,10 @@ pub fn Slot.save(edit self, record: Record) -> Bool {
     found = read_file(folder, @seed)
     if found is some(contents) and not @known.has(contents) { return false }
 
-    if record.is_empty() {
+    if entry.record.is_empty() {
       io.remove(path_of(folder, @seed))
     } else {
-      contents = Entry { record, played: Clock.now() }.to_bytes()
+      contents = entry.to_bytes()
       @known.retain(version => found == version)
       @known.push(contents)
       io.save(path_of(folder, @seed), contents)

@@ -1,5 +1,6 @@
 import system { FakeDisk, FakeEnv }
 import ./game { Game }
+import ./records { Progress, Record }
 
 with Env = env_with("RIVER_HOME", "games"), Fs, Disk, FileInfo, FileControl = FakeDisk.new()
 
@@ -11,25 +12,29 @@ fn env_with(name: Str, value: Str) -> FakeEnv {
 
 const file = "games/valley-7.kept"
 
-fn best_of(best: Size) -> Record { Record { seed: 7, best } }
+fn entry_of(take record: Record) -> Entry {
+  Entry { record, played: Moment.from_ms(1_800_000_000_000) }
+}
 
-// Opens valley 7, saves this record there and closes it.
-fn keep(record: Record) {
+fn best_of(best: Size) -> Entry { entry_of(Record { seed: 7, best }) }
+
+// Opens valley 7, saves this entry there and closes it.
+fn keep(entry: Entry) {
   var slot = open(7).0
-  expect slot.save(record)
+  expect slot.save(entry)
 }
 
 test "a valley has nothing until it's saved, and then what was saved last" {
-  expect open(7).1 == Record { seed: 7 }
+  expect open(7).1 == Entry.unplayed(7)
   keep(best_of(30))
   keep(best_of(100))
-  expect open(7).1 == best_of(100) and open(8).1 == Record { seed: 8 }
+  expect open(7).1 == best_of(100) and open(8).1 == Entry.unplayed(8)
 }
 
 test "a valley with nothing to keep has no file" {
-  keep(Record { seed: 7, progress: records.Progress { summer_start: Game.new(7) } })
+  keep(entry_of(Record { seed: 7, progress: Progress { summer_start: Game.new(7) } }))
   expect Fs.files.has(file)
-  keep(Record { seed: 7 })
+  keep(Entry.unplayed(7))
   expect not Fs.files.has(file)
 }
 
@@ -73,7 +78,7 @@ test "a file that's altered while the valley is open isn't written over or remov
   expect slot.save(best_of(30))
   Fs.files[file][3] ^= 1
   altered = copy Fs.files[file]
-  expect not slot.save(each(best_of(100), Record { seed: 7 }))
+  expect not slot.save(each(best_of(100), Entry.unplayed(7)))
   expect Fs.files[file] == altered
 }
 
@@ -82,7 +87,7 @@ test "a copy that had no folder doesn't write over what another has kept since" 
   var late = open(7).0
   io.remove("games")
   keep(best_of(100))
-  expect not late.save(best_of(30)) and Entry.from_bytes(Fs.files[file], 7)?.record == best_of(100)
+  expect not late.save(best_of(30)) and Entry.from_bytes(Fs.files[file], 7) == best_of(100)
 }
 
 test "a folder that's removed during a game is made again, and locked again" {
@@ -109,6 +114,6 @@ test "a power cut during a save leaves the old record or the new" {
   is_saved = slot.save(best_of(100))
   _ = take slot
   Disk.restart(each(0..10))
-  (_, record) = open(7)
-  expect record == best_of(100) or (record == best_of(30) and not is_saved)
+  (_, entry) = open(7)
+  expect entry == best_of(100) or (entry == best_of(30) and not is_saved)
 }

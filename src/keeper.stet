@@ -2,7 +2,7 @@
 // the disk unless it has to.
 import tasks
 import ./folder { Slot }
-import ./records { Record }
+import ./records { Entry, Record }
 
 // The pause after each save, which is also how soon one that failed is tried again. A kill mustn't
 // cost more than a second's moves.
@@ -20,7 +20,7 @@ pub type Desk {
   // A save takes the slot while it runs, so there's only one at a time.
   slot: Slot? = none,
   // What the open valley's file should hold.
-  latest: Record? = none,
+  latest: Entry? = none,
   // Whether that has yet to be saved.
   needs_saving: Bool = false,
   // Whether the last save failed, or if there has been none, whether the folder couldn't be used.
@@ -29,17 +29,18 @@ pub type Desk {
 
 pub fn Desk.new() -> Desk { Desk {} }
 
-fn Desk.switch_to(edit self, take slot: Slot, take record: Record) {
+fn Desk.switch_to(edit self, take slot: Slot, take entry: Entry) {
   has_failed = not slot.is_locked()
-  self = Desk { slot, latest: record, needs_saving: has_failed, has_failed }
+  self = Desk { slot, latest: entry, needs_saving: has_failed, has_failed }
   changed.wake_all()
 }
 
 // Says what to keep from now on.
 fn Desk.post(edit self, take record: Record) {
-  if @latest == record { return }
+  edit entry = @latest else panic("a valley is opened before it's played")
+  if entry.record == record { return }
 
-  @latest = record
+  entry = entry.updated(record, Clock.now())
   @needs_saving = true
   changed.wake_all()
 }
@@ -50,13 +51,13 @@ fn Desk.is_busy(self) -> Bool { @latest is not none and @slot is none }
 
 fn Desk.is_failing(self) -> Bool { @has_failed }
 
-fn Desk.start_save(edit self) -> (Slot, Record)? {
+fn Desk.start_save(edit self) -> (Slot, Entry)? {
   if not @needs_saving { return none }
 
-  record = try @latest
+  entry = try @latest
   slot = try @slot.take()
   @needs_saving = false
-  (slot, record)
+  (slot, entry)
 }
 
 fn Desk.end_save(edit self, take slot: Slot, is_saved: Bool) {
@@ -69,10 +70,10 @@ fn Desk.end_save(edit self, take slot: Slot, is_saved: Bool) {
 
 // Opens a valley, and closes the one that was open. If it fails, that one stays open.
 pub fn open(seed: u32) -> Record {
-  (slot, record) = folder.open(seed)
+  (slot, entry) = folder.open(seed)
   _ = save()
-  Keeper.switch_to(slot, record)
-  record
+  Keeper.switch_to(slot, entry)
+  entry.record
 }
 
 // Returns true once all that has been posted is on the disk, or false if it couldn't be saved. It
@@ -80,8 +81,8 @@ pub fn open(seed: u32) -> Record {
 pub fn save() -> Bool {
   as_cleanup(() => {
     if not changed.wait_until(() => not Keeper.is_busy()) { return false }
-    var (slot, record) = Keeper.start_save() else return true
-    is_saved = slot.save(record)
+    var (slot, entry) = Keeper.start_save() else return true
+    is_saved = slot.save(entry)
     Keeper.end_save(slot, is_saved)
     is_saved
   })

@@ -23,9 +23,21 @@ pub data Record { seed: u32, progress: Progress? = none, best: Size? = none }
 
 pub fn Record.is_empty(self) -> Bool { @progress is none and @best is none }
 
-// What a valley's file holds, followed by a checksum.
+pub fn Record.without_news(self) -> Record {
+  Record { ..self, progress: @progress.map(progress => Progress { ..progress, news: none }) }
+}
+
+// What a valley's file holds, followed by a checksum. `played` gives its place in the list.
 pub data Entry { record: Record, played: Moment }
 pub Entry is Bytes { is_saved = true }
+
+pub fn Entry.unplayed(seed: u32) -> Entry { Entry { record: Record { seed }, played: Moment.epoch() } }
+
+// Every change counts as play, apart from her having read the spring's news.
+pub fn Entry.updated(self, take record: Record, now: Moment) -> Entry {
+  played = if record.without_news() == @record.without_news() { @played } else { now }
+  Entry { record, played }
+}
 
 const checksum_size = 4
 
