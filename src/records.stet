@@ -31,7 +31,9 @@ pub fn Record.without_news(self) -> Record {
 pub data Entry { record: Record, played: Moment }
 pub Entry is Bytes { is_saved = true }
 
-pub fn Entry.unplayed(seed: u32) -> Entry { Entry { record: Record { seed }, played: Moment.epoch() } }
+pub fn Entry.unplayed(seed: u32) -> Entry {
+  Entry { record: Record { seed }, played: Moment.epoch() }
+}
 
 // Every change counts as play, apart from her having read the spring's news.
 pub fn Entry.updated(self, take record: Record, now: Moment) -> Entry {

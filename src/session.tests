@@ -1,6 +1,6 @@
 // These tests run the real main on a simulated machine, with a disk and a terminal for each copy.
 import server/scenarios {
-  CommandResult, read_file, remove_file, run_command, set_disk_fault, wait, write_file,
+  CommandResult, HostProcess, read_file, remove_file, run_command, set_disk_fault, wait, write_file,
 }
 import ./main
 import ./records { Entry, Progress, Record }
@@ -234,7 +234,7 @@ table Stage | keys: Str | shown: Str {
   retired   | idle_game | "That's your best"
 }
 
-fn launch_to(stage: Stage) -> scenarios.HostProcess { launch("7", "\r{stage.keys}", stage.shown) }
+fn launch_to(stage: Stage) -> HostProcess { launch("7", "\r{stage.keys}", stage.shown) }
 
 // What she can do without making a move. Each starts and ends with her walking.
 table Look       | keys: Str {
@@ -334,6 +334,50 @@ test "she's told from the first save that fails until one succeeds" with scenari
   })
 }
 
+// Makes the first trade and sells the wool. Returns the file from before the camp too.
+fn make_the_sale() -> (HostProcess, List<u8>) {
+  program = launch("7", "\r{first_trade}", "64 days")
+  wait(1s)
+  before_camp = kept_bytes(7) else panic("nothing is kept")
+  _ = type_until(program, "wy\rg\rs\r", "84 days left  100 coins")
+  wait(1s)
+  (program, before_camp)
+}
+
+test "a file that's removed after her last move is back when she has left" with scenarios {
+  in_empty_folder(() => {
+    (program, _) = make_the_sale()
+    remove_file("games/valley-7.kept")
+    leave(program, each(Departure.all))
+    _ = launch("7", "", "Summer 2/10 in Cavil  84 days left  100 coins")
+  })
+}
+
+test "a file that's removed after she retires is back with her best, after q or v" with scenarios {
+  in_empty_folder(() => {
+    program = launch_to(:retired)
+    wait(1s)
+    remove_file("games/valley-7.kept")
+    program.type_text(each("q", "vqy"))
+    expect program.wait_for_exit(1s) == 0
+    expect the_list() == ["> Valley 7 no game best 30 coins"]
+  })
+}
+
+test "the quit box warns of a file that was cut short or replaced after her last move"
+    with scenarios {
+  in_empty_folder(() => {
+    (program, before_camp) = make_the_sale()
+    whole = kept_bytes(7) else panic("nothing is kept")
+    left = each(before_camp, copy whole[..50])
+    write_file("games/valley-7.kept", left)
+    asked = type_until(program, "q", "Quit?")
+    expect asked.count(unsaved) == 2 and not asked.contains("kept")
+    program.type_text("y")
+    expect program.wait_for_exit(1s) == 0 and kept_bytes(7) == left
+  })
+}
+
 test "a camp that can't be saved shows its flood only with the warning" with scenarios {
   in_empty_folder(() => {
     first = launch("7", "\rjw", "Camp here")
@@ -374,7 +418,7 @@ test "a kill costs less than a second's moves, even if she never pauses" with sc
 }
 
 // Types the keys, and gives a copy that may have crashed time to act on them.
-fn type_blindly(program: scenarios.HostProcess, keys: Str) {
+fn type_blindly(program: HostProcess, keys: Str) {
   if program.exit_code() is none { program.type_text(keys) }
   _ = program.wait_for_exit(1s)
 }
