@@ -23,6 +23,11 @@ fn read_file(folder: Path, seed: u32) -> List<u8>? {
   io.read(path_of(folder, seed)) catch io.Error { reason: :missing, .. } { none }
 }
 
+// What a valley's file should hold. There's no file if there's nothing to keep.
+fn file_for(entry: Entry) -> List<u8>? {
+  if entry.record.is_empty() { none } else { entry.to_bytes() }
+}
+
 // Every valley that has a file. There are none if the folder is missing or can't be used.
 pub fn list() -> List<Listing> {
   folder = home() else return []
@@ -98,6 +103,12 @@ pub fn Slot.save(edit self, entry: Entry) -> Bool {
   claim before io.save(_, _, _) { last read_file returned was and is_among(was, known) }
   claim before io.remove(_, _) { last read_file returned was and is_among(was, known) }
   claim if result { io.save returned _ or io.remove returned _ }
+
+  // Success means that the file was seen to hold this entry, and that no older copy passes for it.
+  claim if result { last read_file returned seen and seen == file_for(entry) }
+  claim if result {
+    every version in @known { file_for(entry) == version }
+  }
 
   folder = @folder else return false
   {

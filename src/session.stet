@@ -58,6 +58,11 @@ fn show_game(edit app: App) {
     }
   }
 
+  // The quit box says that the game is kept only after a look at the file, in this very pass.
+  claim before view.show(shown) {
+    if shown.mode is :quitting { shown.is_unsaved or last folder.Slot.save returned true }
+  }
+
   Keeper.post(app.record())
   if app.next_valley.take() is some(seed) {
     { app = open(seed) } catch Obstacle(obstacle) { app.message = story.obstacle(obstacle) }

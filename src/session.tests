@@ -378,6 +378,37 @@ test "the quit box warns of a file that was cut short or replaced after her last
   })
 }
 
+test "whenever and however she leaves, what was removed is back just as it was" with scenarios {
+  in_empty_folder(() => {
+    (stage, departure) = (each(Stage.all), each(Departure.all))
+    program = launch_to(stage)
+    if stage is :flooding and departure is :quit { program.type_text("\r") }  // A flood ignores q.
+    wait(1s)
+    kept = kept_bytes(7) else panic("nothing is kept")
+    remove_file("games/valley-7.kept")
+    leave(program, departure)
+    expect kept_bytes(7) == kept
+  })
+}
+
+test "no older copy is called kept or written over, whether or not she plays on" with scenarios {
+  in_empty_folder(() => {
+    steps = ["j", "j", "wy\r", "qry"]
+    last = each(1..steps.size)
+    program = launch("7", "\r", "100 days")
+    copies = steps[..last + 1].map(keys => {
+      type_blindly(program, keys)
+      kept_bytes(7)
+    })
+
+    older = copies[each(0..last)] else panic("nothing was kept")
+    write_file("games/valley-7.kept", older)
+    expect not type_until(program, each("q", "lq"), "Quit?").contains("kept")
+    program.type_text("y")
+    expect program.wait_for_exit(1s) == 0 and kept_bytes(7) == older
+  })
+}
+
 test "a camp that can't be saved shows its flood only with the warning" with scenarios {
   in_empty_folder(() => {
     first = launch("7", "\rjw", "Camp here")
