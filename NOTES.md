@@ -26,6 +26,8 @@ None.
 14. The days that its message gives are the days that the trip costs.
 15. The price and duty in a proclamation are the ones that I find next summer.
 16. A visit in which I only look never changes the order of the list.
+17. If the quit box says that my game is kept, and nothing else touches its folder after that, quitting
+    and coming back gives me that game and my best, unless the disk fails.
 
 ## Other rules that a player would notice
 The help page gives the rule for erosion and the days that things take.
@@ -94,5 +96,7 @@ The help page gives the rule for erosion and the days that things take.
 - **A file that can't be read** includes one that she may not read, and one that was another valley's.
   It takes its place in the list by when it was last changed.
 - **A save that fails** is tried again several times a second, and as she leaves the valley. It also
-  fails if the valley's file is no longer the one that this copy read or wrote, as when another copy
-  played there while this one had no folder. A file that has been removed is written again.
+  fails if the valley's file is no longer the one that this copy last read or wrote, as when another
+  copy played there while this one had no folder.
+- **The valley's file is looked at** with each save, in the quit box, and as she leaves the valley in
+  any way, even if she has made no move. One that has been removed is then written again.

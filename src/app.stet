@@ -91,9 +91,6 @@ pub fn App.record(self) -> Record {
   Record { seed: @game.seed, progress, best: @best }
 }
 
-// Whether the screen is about to show what mustn't be lost, or to say that the game is kept.
-pub fn App.must_be_kept_first(self) -> Bool { @mode is :flooding(_) | :retired(_) | :quitting }
-
 // Takes up the record's game, or starts a new one if it has none. Fails with a Refusal if the
 // record has a move that she couldn't have made.
 pub fn App.resume(record: Record) -> App {

@@ -58,9 +58,11 @@ pub type Slot {
   seed: u32,
   folder: Path?,
   lock: io.Lock? = none,
-  // All that this copy may write over, which is what it last read and what it has written since.
-  // There can be two, since a save that fails may still have replaced the file.
+  // All that this copy may write over, which is what it last read or wrote. There can be two, since
+  // a save that fails may still have replaced the file.
   known: List<List<u8>> = [],
+  // After such a save the file may read right, and yet not survive a power cut.
+  is_in_doubt: Bool = false,
 }
 
 // Returns the valley's slot, and what's kept there. If the folder can't be used, the slot isn't
@@ -94,7 +96,8 @@ fn Slot.take_lock(edit self, folder: Path) {
   @lock = io.lock(path, 0s)
 }
 
-// Returns true once the entry is on the disk. A kill or a power cut leaves the old one or the new.
+// Returns true once the entry is on the disk, and writes nothing if it's there already. A kill or a
+// power cut leaves the old one or the new.
 pub fn Slot.save(edit self, entry: Entry) -> Bool {
   require entry.record.seed == @seed
 
@@ -102,7 +105,13 @@ pub fn Slot.save(edit self, entry: Entry) -> Bool {
   spec known = old @known
   claim before io.save(_, _, _) { last read_file returned was and is_among(was, known) }
   claim before io.remove(_, _) { last read_file returned was and is_among(was, known) }
-  claim if result { io.save returned _ or io.remove returned _ }
+
+  // A write that fails is never taken for a success, by this save or by a later one.
+  claim if result { not @is_in_doubt }
+  claim @is_in_doubt
+    or io.save returned _
+    or io.remove returned _
+    or (not old @is_in_doubt and io.save never called and io.remove never called)
 
   // Success means that the file was seen to hold this entry, and that no older copy passes for it.
   claim if result { last read_file returned seen and seen == file_for(entry) }
@@ -116,16 +125,24 @@ pub fn Slot.save(edit self, entry: Entry) -> Bool {
     found = read_file(folder, @seed)
     if found is some(contents) and not @known.has(contents) { return false }
 
-    if entry.record.is_empty() {
-      io.remove(path_of(folder, @seed))
-    } else {
-      contents = entry.to_bytes()
-      @known.retain(version => found == version)
-      @known.push(contents)
-      io.save(path_of(folder, @seed), contents)
+    wanted = file_for(entry)
+    if found != wanted or @is_in_doubt {
+      @is_in_doubt = true
+      if wanted is some(contents) {
+        @known.retain(version => found == version)
+        @known.push(contents)
+        io.save(path_of(folder, @seed), contents)
+      } else {
+        io.remove(path_of(folder, @seed))
+      }
+
+      @is_in_doubt = false
     }
 
-    true
+    @known.retain(version => wanted == version)
+
+    // A sync can take seconds, during which anything may have happened to the file.
+    read_file(folder, @seed) == wanted
   } catch _ {
     false
   }

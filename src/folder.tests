@@ -107,6 +107,18 @@ test "wherever a save fails, the next one succeeds" {
   expect slot.save(best_of(50))
 }
 
+test "a save that's tried again survives a power cut, even if the file already read right" {
+  keep(best_of(30))
+  var slot = open(7).0
+  Fs.failing_changes = [each(0..8)]
+  _ = slot.save(best_of(40))
+  Fs.failing_changes = []
+  expect slot.save(best_of(40))
+  _ = take slot
+  Disk.restart(each(0..10))
+  expect open(7).1 == best_of(40)
+}
+
 test "a power cut during a save leaves the old record or the new" {
   keep(best_of(30))
   var slot = open(7).0

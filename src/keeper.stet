@@ -52,8 +52,6 @@ fn Desk.is_busy(self) -> Bool { @latest is not none and @slot is none }
 fn Desk.is_failing(self) -> Bool { @has_failed }
 
 fn Desk.start_save(edit self) -> (Slot, Entry)? {
-  if not @needs_saving { return none }
-
   entry = try @latest
   slot = try @slot.take()
   @needs_saving = false
@@ -77,16 +75,19 @@ pub fn open(seed: u32) -> Record {
 }
 
 // Returns true once all that has been posted is on the disk, or false if it couldn't be saved. It
-// carries on after a signal.
+// looks at the file even if there's nothing new, and carries on after a signal.
 pub fn save() -> Bool {
   as_cleanup(() => {
     if not changed.wait_until(() => not Keeper.is_busy()) { return false }
-    var (slot, entry) = Keeper.start_save() else return true
+    var (slot, entry) = Keeper.start_save() else return false
     is_saved = slot.save(entry)
     Keeper.end_save(slot, is_saved)
     is_saved
   })
 }
+
+// Like `save`, but if there's nothing new it trusts the last one, and leaves the disk alone.
+pub fn save_changes() -> Bool { not (Keeper.is_due() or Keeper.is_busy()) or save() }
 
 // Runs until it's canceled.
 pub fn keep_saving() {

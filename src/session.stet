@@ -1,5 +1,5 @@
 // Joins the view, which uses no files, to the keeper.
-import ./app { App }
+import ./app { App, Mode }
 import ./folder { Obstacle }
 import ./game
 import ./keeper { Keeper }
@@ -54,7 +54,7 @@ fn show_game(edit app: App) {
   // A flood or an ending is drawn only after a save, or else with the warning.
   claim before view.show(shown) {
     if shown.mode is :flooding(_) | :retired(_) {
-      shown.is_unsaved or last keeper.save returned true
+      shown.is_unsaved or last keeper.save_changes returned true
     }
   }
 
@@ -69,9 +69,19 @@ fn show_game(edit app: App) {
   }
 
   // While saves are failing she's being told so, and trying again is left to the keeper.
-  app.is_unsaved = Keeper.is_failing() or (app.must_be_kept_first() and not keeper.save())
+  app.is_unsaved = Keeper.is_failing() or not save_before_showing(app.mode)
 
   view.show(edit app)
+}
+
+// Waits for the disk if the screen is about to say that the game is kept, or to show what mustn't
+// be lost. Returns false if that save fails.
+fn save_before_showing(mode: Mode) -> Bool {
+  match mode {
+    :quitting => keeper.save()
+    :flooding(_) | :retired(_) => keeper.save_changes()
+    else => true
+  }
 }
 
 // Saves whatever is left to save as the program ends.

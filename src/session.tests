@@ -409,6 +409,31 @@ test "no older copy is called kept or written over, whether or not she plays on"
   })
 }
 
+test "the quit box is right even if the file is cut while it waits for a slow disk" with scenarios {
+  in_empty_folder(() => {
+    program = launch_to(:walking)
+    wait(1s)
+    before = kept_bytes(7)
+    set_disk_fault(:slow(3s))
+    program.type_text("jq")
+    expect scenarios.becomes_true(60s, () => kept_bytes(7) != before)
+    damaged = damage(7)
+    expect scenarios.becomes_true(60s, () => screen_of(program).contains("Quit?"))
+    expect not program.terminal_output().contains("This game is kept") and kept_bytes(7) == damaged
+  })
+}
+
+test "a game that's already on the disk is still kept when the disk is full" with scenarios {
+  in_empty_folder(() => {
+    write_file("games/valley-7.kept", kept_before_trips)
+    program = launch("7", "", resumed)
+    set_disk_fault(:full, optional: true)
+    _ = type_until(program, "q", "This game is kept")
+    leave(program, :ctrl_c)
+    expect kept_bytes(7) == copy kept_before_trips
+  })
+}
+
 test "a camp that can't be saved shows its flood only with the warning" with scenarios {
   in_empty_folder(() => {
     first = launch("7", "\rjw", "Camp here")
