@@ -459,6 +459,20 @@ test "on a slow disk, a step doesn't wait to be saved but a flood does" with sce
   })
 }
 
+test "with syncs of three seconds, a closed terminal or SIGTERM loses no move" with scenarios {
+  in_empty_folder(() => {
+    program = launch("7", "\r", "100 days")
+    set_disk_fault(:slow(3s))
+    program.type_text("h")
+    wait(500ms)
+    _ = type_until(program, "hhh", "96 days")
+    program.signal(each(:hup, :term))
+    expect program.wait_for_exit(30s) is not none
+    set_disk_fault(:ok)
+    _ = launch("7", "", "96 days")
+  })
+}
+
 test "a kill costs less than a second's moves, even if she never pauses" with scenarios {
   in_empty_folder(() => {
     first = launch("7", "\r", "100 days")
