@@ -5,7 +5,9 @@ import server/scenarios {
 import ./main
 import ./records { Entry, Progress, Record }
 import ./screens { first_trade, glyph_at, idle_game, message_on, trading_game }
-import ./terminals { Departure, kept_bytes, kill, launch, leave, quit, screen_of, type_until }
+import ./terminals {
+  Departure, depart, kept_bytes, kill, launch, leave, quit, screen_of, type_until,
+}
 
 fn in_empty_folder(scene: fn()) {
   scenarios.run(main.main, autostart: false, settings: ["RIVER_HOME=games"], scene)
@@ -459,17 +461,48 @@ test "on a slow disk, a step doesn't wait to be saved but a flood does" with sce
   })
 }
 
+// Leaves her with 96 days, while the save of her first step is still under way.
+fn walk_on_slow_disk(sync: Duration) -> HostProcess {
+  program = launch("7", "\r", "100 days")
+  set_disk_fault(:slow(sync))
+  program.type_text("h")
+  wait(500ms)
+  _ = type_until(program, "hhh", "96 days")
+  program
+}
+
 test "with syncs of three seconds, a closed terminal or SIGTERM loses no move" with scenarios {
   in_empty_folder(() => {
-    program = launch("7", "\r", "100 days")
-    set_disk_fault(:slow(3s))
-    program.type_text("h")
-    wait(500ms)
-    _ = type_until(program, "hhh", "96 days")
+    program = walk_on_slow_disk(3s)
     program.signal(each(:hup, :term))
     expect program.wait_for_exit(30s) is not none
     set_disk_fault(:ok)
     _ = launch("7", "", "96 days")
+  })
+}
+
+test "however she leaves a slow disk, the program ends once it has saved every move"
+    with scenarios {
+  in_empty_folder(() => {
+    sync = each(1s, 7s)
+    program = walk_on_slow_disk(sync)
+    depart(program, each(Departure.all))
+    wait(1s)
+    if each(false, true) { program.signal(:hup) }  // She tires of waiting, and closes the terminal.
+
+    // There are two saves of two syncs each, and the first began over a second ago.
+    expect program.wait_for_exit(sync * 4 - 1s) is not none
+    set_disk_fault(:ok)
+    _ = launch("7", "", "96 days")
+  })
+}
+
+test "after a signal to stop, a disk that has stalled gets 30 seconds and no more" with scenarios {
+  in_empty_folder(() => {
+    program = walk_on_slow_disk(100s)
+    program.signal(each(:hup, :term, :int, :quit))
+    expect program.wait_for_exit(29s) is none
+    expect program.wait_for_exit(2s) is not none
   })
 }
 

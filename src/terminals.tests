@@ -31,7 +31,7 @@ pub fn quit(program: HostProcess) {
   expect program.wait_for_exit(1s) == 0
 }
 
-pub type Departure = quit | ctrl_c | hangup | sigterm | end_of_input
+pub type Departure = quit | ctrl_c | hangup | sigterm | sigint | sigquit | end_of_input
 
 // Asks a copy to end, and doesn't wait for it.
 pub fn depart(program: HostProcess, departure: Departure) {
@@ -40,6 +40,8 @@ pub fn depart(program: HostProcess, departure: Departure) {
     :ctrl_c => program.type_text("\x03")
     :hangup => program.signal(:hup)
     :sigterm => program.signal(:term)
+    :sigint => program.signal(:int)
+    :sigquit => program.signal(:quit)
     :end_of_input => program.close_input()
   }
 }
