@@ -77,7 +77,8 @@ pub fn open(seed: u32) -> Record {
 // Returns true once all that has been posted is on the disk, or false if it couldn't be saved. It
 // looks at the file even if there's nothing new, and carries on after a signal.
 pub fn save() -> Bool {
-  as_cleanup(() => {
+  // The only limit is main's `time_to_stop`. `as_cleanup` would give up sooner.
+  tasks.uncanceled(forever, () => {
     if not changed.wait_until(() => not Keeper.is_busy()) { return false }
     var (slot, entry) = Keeper.start_save() else return false
     is_saved = slot.save(entry)

@@ -23,8 +23,8 @@ data Options {
 
 Options is cli.Cli { seed as "VALLEY" }
 
-// How long the program has to finish after a signal such as SIGTERM.
-const time_to_stop = 5s
+// How long the disk has to finish saving, after a closed terminal or a signal such as SIGTERM.
+const time_to_stop = 30s
 
 // Takes over the terminal, runs the view until it ends, and then puts the terminal back.
 fn run_on_screen(edit page: Page) -> ui.Ending {
