@@ -10,6 +10,13 @@ pub type Player { child: exec.Child, screen: tui.Pane }
 
 pub fn Player.start() -> Player {
   program = settings.program("PROGRAM") else panic("PROGRAM isn't set")
+  Player.running("{program} 7")
+}
+
+// A shell with job control, which is still at its prompt.
+pub fn Player.shell() -> Player { Player.running("sh -i") }
+
+fn Player.running(command: exec.Command) -> Player {
   options = exec.Start {
     input: :terminal,
     output: :terminal,
@@ -20,7 +27,7 @@ pub fn Player.start() -> Player {
     settings: [exec.EnvVar { name: "RIVER_HOME", value: "games" }],
   }
 
-  :started(child) = exec.start("{program} 7", options) else panic("it didn't start")
+  :started(child) = exec.start(command, options) else panic("it didn't start")
   Player { child, screen: tui.Pane.new(80, 24, 0) }
 }
 
