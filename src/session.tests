@@ -506,6 +506,41 @@ test "after a signal to stop, a disk that has stalled gets 30 seconds and no mor
   })
 }
 
+// Types the keys and Ctrl-Z, and waits until the program gives the shell its screen back. A
+// simulated program then carries on at once, as it would after `fg`.
+fn suspend_after(program: HostProcess, keys: Str) {
+  program.type_text("{keys}\x1a")
+  expect scenarios.becomes_true(60s, () => program.terminal_output().contains("\x1b[?1049l"))
+}
+
+test "whatever is open, her moves are on the disk before Ctrl-Z suspends the game" with scenarios {
+  in_empty_folder(() => {
+    program = walk_on_slow_disk(each(1s, 7s))
+    suspend_after(program, "h" + each("", "f", "x", "?", "\r", "w", "q", "qr"))
+    kill(program)
+    set_disk_fault(:ok)
+    _ = launch("7", "", "95 days")
+  })
+}
+
+test "if saving fails Ctrl-Z still suspends the game, and she's told afterward" with scenarios {
+  in_empty_folder(() => {
+    program = launch("7", "\r", "100 days")
+    set_disk_fault(each(:full, :error))
+    suspend_after(program, "h")
+    expect type_until(program, "", unsaved).contains("99 days")
+  })
+}
+
+test "Ctrl-Z suspends the list too" with scenarios {
+  in_empty_folder(() => {
+    quit(launch_to(:walking))
+    chooser = launch("", "", "Your valleys")
+    suspend_after(chooser, "")
+    expect not type_until(chooser, "\r", resumed).contains(unsaved)
+  })
+}
+
 test "a kill costs less than a second's moves, even if she never pauses" with scenarios {
   in_empty_folder(() => {
     first = launch("7", "\r", "100 days")
