@@ -35,8 +35,10 @@ Valley 7's file is `valley-7.kept`, beside an empty `valley-7.lock`. Nothing is 
 
 - **Leaving.** Quitting, Ctrl-C and closing the terminal lose no move. After a closed terminal or a
   signal to stop, the program gives the disk up to 30 seconds, and ends as soon as it has finished
-  saving. A program that's killed outright loses at most the last second's moves, if the disk keeps up,
-  and never spoils what was kept.
+  saving. A program that's killed outright loses at most the moves of the last second that it ran, if
+  the disk keeps up, and never spoils what was kept.
+- **Ctrl-Z** saves your moves before it suspends the game. If saving fails it still suspends, and the
+  warning shows after `fg`.
 - **Coming back.** Give a valley's number, and you're walking where you left off, with all that you
   could undo. With no number you get a list, with the last played first. Up and down (or `k` and `j`)
   choose, Enter plays, `n` starts a valley that's not listed, and `q` quits.

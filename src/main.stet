@@ -26,17 +26,32 @@ Options is cli.Cli { seed as "VALLEY" }
 // How long the disk has to finish saving, after a closed terminal or a signal such as SIGTERM.
 const time_to_stop = 30s
 
-// Takes over the terminal, runs the view until it ends, and then puts the terminal back.
-fn run_on_screen(edit page: Page) -> ui.Ending {
+// Wraps the terminal so that Ctrl-Z saves first, since the program may never be resumed.
+type SavesBeforeSuspending {}
+
+SavesBeforeSuspending is ScreenIo {
+  forward size, palette, is_full_screen, hold, release, draw, write, read, wait_for_resize
+
+  fn suspend(self) -> ScreenIo.suspend {
+    _ = keeper.save()
+    ScreenIo.suspend()
+  }
+}
+
+fn run_view(edit page: Page) -> ui.Ending {
   // No key of the game's uses Alt, so Esc and a quick second key are always two keys.
   options = ui.Options { uses_alt: false, redraw_on: keeper.failing_changed }
+  with ScreenIo = SavesBeforeSuspending {} {
+    ui.run(edit page, options, (edit draft, edit provider) => with ui.View = edit provider {
+      session.show(edit draft)
+    })
+  }
+}
+
+// Takes over the terminal, runs the view until it ends, and then puts the terminal back.
+fn run_on_screen(edit page: Page) -> ui.Ending {
   (ending, received) = terminal.full_screen(time_to_stop, screen => with ScreenIo = screen.io() {
-    ending = tasks.cancel_when(
-      () => ui.run(edit page, options, (edit draft, edit provider) => with ui.View = edit provider {
-        session.show(edit draft)
-      }),
-      keeper.keep_saving,
-    )
+    ending = tasks.cancel_when(() => run_view(edit page), keeper.keep_saving)
 
     // This is done while signals are still caught, since a closed terminal may send more than one.
     session.finish(page)
