@@ -50,7 +50,9 @@ Valley 7's file is `valley-7.kept`, beside an empty `valley-7.lock`. Nothing is 
 - **A file that's cut short or altered** is never played or written over. The list says "can't be
   read", and giving that valley's number names the file and exits with 1. Put back a good copy, or
   remove it to start afresh, which gives up your best there too.
-- **A valley that's open in another copy** is refused likewise, until that copy leaves it or is killed.
+- **A file that's removed while you play** is back, with your game and your best, by the time you leave
+  the valley. One that's cut short or replaced is left alone, and the quit box then warns you.
+ copy** is refused likewise, until that copy leaves it or is killed.
   From the list or by `v`, either refusal shows on the screen, and you stay where you are.
 - **If saving fails,** or there's no folder to use, play goes on. The screen and the quit box say "This
   game isn't being saved" until a save succeeds.
@@ -88,9 +90,11 @@ shows the result, is only tested.
   change country, stay or are lost.
 - **A winter** leads to the next summer, with a hundred days and full stalls.
 - **Prices and duties** are the usual ones in the first summer. After that they're set by the previous
-  summer's decree alone, which changes only its own good. Nothing that you do changes them.
+  summer's decree alone, which changes only its own good. Nothing that you do changes them. The price
+  and the duty in a proclamation are the ones that its good has next summer.
 - **Coming back.** If a summer that you left opens again, the game and all that you could undo are as
   they were when it was saved. A file that's untouched is never read as anything but what was written.
+  Taking up a game doesn't change when it was last played, even if the spring's news greets you.
 - **Springs and leaving.** Once a flood shows, the game that's to be saved is the summer after it, with
   no move to undo. A flood or an ending waits for word that the game is saved, or else turns on the
   warning that it isn't.
@@ -99,9 +103,11 @@ shows the result, is only tested.
 - **Files** are changed only by a save, or to make the folder and a lock. A save reads the file first,
   and replaces or removes it only if it recognizes what's there. That it recognizes just what this
   copy of the program opened or wrote is only tested.
+- **The quit box** is drawn with the warning unless a save has just succeeded. A save succeeds only if
+  it ends by reading the file, and finds there just what it was given to keep.
 
-It isn't proved that your latest game and your best are really on the disk, even when the program
-says that they're kept, or that they'll open again.
+It isn't proved that a save is given your latest game and your best, that one ever succeeds, or that
+what it kept will open again.
 
 ## What's only tested
 - That a forecast reaches the screen: each mark on its cell, each line beside the right flood, and
@@ -113,12 +119,15 @@ says that they're kept, or that they'll open again.
   through a neck.
 - That what you're told as you dig comes true.
 - The wording of a trip's messages, and that `g` makes one only while you're walking or wading.
-- The usual prices, what each decree does to them, and that its proclamation tells you all of that.
+- The usual prices, what each decree does to them, and that its proclamation names the right good and
+  kingdom, and shows whole.
 - That the river pays much better than carrying does.
-- That your game reaches the disk, and opens again. The tests quit, interrupt, hang up on and kill
-  the program, and fail the disk or cut the power during a camp and a retirement.
+- That your game reaches the disk, and opens again. The tests quit, interrupt, suspend, hang up on and
+  kill the program, on a quick disk and a slow one. They remove, cut and replace its file, and fail the
+  disk or cut the power during a camp and a retirement.
 - That a damaged file is refused. They try every length, and changes to every byte.
-- That only one copy has a valley open, that the warning comes and goes, and the list.
+- That only one copy has a valley open, that the warning comes and goes, and the list. That includes
+  its order after a visit in which you only look.
 - The rest of the screen, sketches, and what each key does. That includes marking every store on the
   map.
 
