@@ -99,4 +99,5 @@ The help page gives the rule for erosion and the days that things take.
   fails if the valley's file is no longer the one that this copy last read or wrote, as when another
   copy played there while this one had no folder.
 - **The valley's file is looked at** with each save, in the quit box, and as she leaves the valley in
-  any way, even if she has made no move. One that has been removed is then written again.
+  any way, even if she has made no move. One that has been removed is then written again. A file
+  that's replaced between a save's look at it and that save's write is written over.
