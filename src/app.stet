@@ -134,6 +134,14 @@ pub proof fn she_finds_it_as_she_left_it(left: App) {
   if App.resume(left.record()) returns back { same_moves_same_games(left, back, left.moves.size) }
 }
 
+proof fn same_moves_same_games(a: App, b: App, count: Size) {
+  require a.is_accounted_for(), b.is_accounted_for(), a.moves == b.moves, count <= a.moves.size
+  require identical(a.game_after(0), b.game_after(0))
+  claim every i in 0..=count { identical(a.game_after(i), b.game_after(i)) }
+
+  if count > 0 { same_moves_same_games(a, b, count - 1) }
+}
+
 // Coming back to a valley doesn't count as playing there.
 pub proof fn coming_back_keeps_its_place(kept: Entry, now: Moment) {
   claim if App.resume(kept.record) returns back and back.game.seed == kept.record.seed {
@@ -143,14 +151,6 @@ pub proof fn coming_back_keeps_its_place(kept: Entry, now: Moment) {
   if App.resume(kept.record) returns back and back.game.seed == kept.record.seed {
     prove identical(back.record(), kept.record.without_news())
   }
-}
-
-proof fn same_moves_same_games(a: App, b: App, count: Size) {
-  require a.is_accounted_for(), b.is_accounted_for(), a.moves == b.moves, count <= a.moves.size
-  require identical(a.game_after(0), b.game_after(0))
-  claim every i in 0..=count { identical(a.game_after(i), b.game_after(i)) }
-
-  if count > 0 { same_moves_same_games(a, b, count - 1) }
 }
 
 pub fn App.switch_to(edit self, mode: Mode) {
