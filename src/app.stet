@@ -147,10 +147,6 @@ pub proof fn coming_back_keeps_its_place(kept: Entry, now: Moment) {
   claim if App.resume(kept.record) returns back and back.game.seed == kept.record.seed {
     kept.updated(back.record(), now).played == kept.played
   }
-
-  if App.resume(kept.record) returns back and back.game.seed == kept.record.seed {
-    prove identical(back.record(), kept.record.without_news())
-  }
 }
 
 pub fn App.switch_to(edit self, mode: Mode) {
