@@ -14,25 +14,26 @@ None.
 5. A bank gives way only for reasons that I can inspect: its bend, its soil and its roots. Roots
    never make it weaker, and the spring does just what its forecast showed.
 6. I never owe coins or days, and something that I'm refused costs me nothing.
-7. No price or duty differs from the usual one unless I was told so the summer before.
-8. The map marks every cell where I have goods, except the one under the looking cursor.
-9. A game that I come back to goes on exactly as if I'd never left.
-10. Leaving never lets me take back a spring that I've seen, unless I was told that the game isn't
-    being saved.
+7. The price and duty in a proclamation are the ones that I find next summer, and no other price or
+   duty differs from the usual one.
+8. The map marks every cell where I have goods, unless the looking cursor or an open box covers it.
+9. `g` either takes me to my own side's town, for just the days that its message gives, or changes
+   nothing.
+10. A game that I come back to goes on exactly as if I'd never left. So leaving never lets me take back
+    a spring that I've seen, unless I was told that the game isn't being saved.
 11. My best purse in a valley is one that I retired with there, and it never goes down.
-12. Whatever is cut short or altered is never played or written over, and the program writes nowhere
-    but in its own folder.
-13. `g` either leaves me in my own side's town, or changes nothing.
-14. The days that its message gives are the days that the trip costs.
-15. The price and duty in a proclamation are the ones that I find next summer.
-16. A visit in which I only look never changes the order of the list.
-17. If the quit box says that my game is kept, and nothing else touches its folder after that, quitting
+12. If the quit box says that my game is kept, and nothing else touches its folder after that, quitting
     and coming back gives me that game and my best, unless the disk fails.
+13. Whatever is cut short or altered is never played or written over, and the program writes nowhere
+    but in its own folder. There's one limit: a file that's replaced between a save's look at it and
+    that save's write is written over.
+14. The list is in the order in which I last changed each valley's game or best. So a visit in which I
+    only look never changes it, even if I read the spring's news or the file is written again.
 
 ## Other rules that a player would notice
 The help page gives the rule for erosion and the days that things take.
 
-- **Floods.** A flood has one of three heights. She isn't told which is coming, but can preview each.
+- **Floods.** She isn't told which of the three heights is coming.
 - **The channel.** After a flood the river takes the way across the wet ground with the least drag:
   1 for each bank that gave way, 12 for each cell of its old bed and 13 for each ditch. So it swings
   out into fallen banks, even if that passes by a ditch through a neck. Where no bank falls, it takes
@@ -42,10 +43,9 @@ The help page gives the rule for erosion and the days that things take.
 - **Washed ground.** Goods are lost on any ground that the flood covers, even if the channel settles
   elsewhere. Every ditch fills, joined to the river or not, and stays a ditch until the river takes it.
 - **Banks.** A bank is a dry cell that meets the channel at a side or a corner. It gives way only in
-  a flood that adds to its wear, and the inside of a bend can mend. One that gave way stays fully
-  worn, with wear equal to its soil's strength: 5 for sand, 8 for loam and 12 for clay. That's so
-  even if roots had let it build up more. Ground that's no longer a bank loses its wear, and an old
-  bed becomes sand.
+  a flood that adds to its wear, and the inside of a bend can mend. One that gave way is left with
+  wear equal to its soil's strength, whatever its roots: 5 for sand, 8 for loam and 12 for clay.
+  Ground that's no longer a bank loses its wear, and an old bed becomes sand.
 - **Bends.** The river's swing at a cell of the channel is the way that it came in the three steps up
   to that cell, less the way that it goes in the next three, in columns and rows. Off the map it runs
   due east. Each cell pushes on its banks with the swing of the cell before it. A bank at its side
@@ -54,23 +54,19 @@ The help page gives the rule for erosion and the days that things take.
   the hardest push on it, kept between -2 and 4.
 - **Willows** add 4, then 6, then 8 to their own cell's strength as they grow, and half of that to
   the four cells beside it. They cost no coins, can't be dug up, and are lost if their bank gives way.
-  A bank beside a lost willow keeps its wear, and so may read "9 of 8" until the next flood.
 - **Digging** takes 4 days in sand, 7 in loam and 11 in clay. Rock can't be dug or planted, and she
   can't dig under her goods. As she digs, she's told which floods would now leave the channel in that
   cell, or in the tenth summer that she'll retire first.
 - **Wading.** She stays in the kingdom that she left until she lands in the other. If she can't pay
   the duty she can't land, but she can turn back. Duty is due even on a kingdom's own goods.
-- **A trip to town** may cut across the other kingdom only if her pack is empty. With any crate in it
-  she keeps to her own kingdom and the river, and both of the trip's messages count that way's days.
 - **Camping.** If she winters on ground that changes country, she and her pack change country free of
-  duty. If the water takes her camp, or she winters in the river, she loses her pack and starts the
-  summer in the town of the kingdom that she was in. Unused days are lost.
+  duty. If the water takes her camp, or she winters in the river, she starts the summer in the town
+  of the kingdom that she was in. Unused days are lost.
 - **Markets.** A town sells only its own two goods, and buys them back into stock at the same price.
   Each summer starts with 40 crates each of wool and salt, and 12 each of amber and silk. Trading and
   storing take no days. A store holds any number of crates, and her pack ten.
 - **Stores on the map.** A store shows as `[]`, as `@]` while she stands on it, and otherwise as `!!`
   under a flood that would take it. It covers any letters of a town's name there until it's emptied.
-  A dialog hides the part of the map behind it, marks included, while it's open.
 - **Warnings.** A bare bank looks crumbling if a usual flood would take it. Under a forecast, a store
   that would change country has the color of `$$`. A line of the camp box is red if she'd swim or lose
   a crate.
@@ -79,25 +75,22 @@ The help page gives the rule for erosion and the days that things take.
   good, with the price and the duty that will apply, and no word of rising or falling. A craze raises
   both, a crackdown doubles the duty, and a glut takes a third off the price, to the nearest coin. Each
   starts from the usual figures, and a changed duty is charged on both banks.
-- **Keys.** Esc leaves the help, the looking cursor or a box that she opened, however soon another
-  key follows. Alt and a letter count as Esc and that letter. While she looks, `?` and `q` do nothing.
-- **The end.** A game lasts ten summers, and is scored by her purse. There's no spring after the
-  tenth, though that summer still shows forecasts, and unsold goods count for nothing.
+- **Keys.** Esc leaves the help, the looking cursor or a box that she opened, even if another key
+  follows at once. The exceptions are `O` and `[`: terminals begin other keys with Esc and one of
+  those, so Esc is then ignored. Alt and any other letter count as Esc and that letter. While she
+  looks, `?` and `q` do nothing.
+- **The end.** A game is scored by her purse, and unsold goods count for nothing.
 - **A game under way** begins with her first step, trade, ditch, willow or camp, and lasts until she
   retires or starts over, even if she undoes every move. Looking and refused moves don't begin one.
   A valley with no game and no best purse isn't kept or listed.
-- **The list** is in the order in which she last changed each valley's game or best. Reading the
-  spring's news doesn't count, and nor does a file's being written again.
-- **The spring's news** greets her only if she left during the flood, and only once.
-- **The help** opens a valley with no game under way, whether it's given by number or chosen from the
-  list. It's skipped after `r` and `v`.
+- **Coming back.** The spring's news greets her only if she left during the flood, and only once. A
+  valley with no game under way opens with the help, except after `r` and `v`.
 - **A valley is open** in a copy of the program from the moment that it's shown, before any move,
   until that copy ends or goes on to the next valley. The list holds none open.
 - **A file that can't be read** includes one that she may not read, and one that was another valley's.
   It takes its place in the list by when it was last changed.
-- **A save that fails** is tried again several times a second, and as she leaves the valley. It also
-  fails if the valley's file is no longer the one that this copy last read or wrote, as when another
-  copy played there while this one had no folder.
-- **The valley's file is looked at** with each save, in the quit box, and as she leaves the valley in
-  any way, even if she has made no move. One that has been removed is then written again. A file
-  that's replaced between a save's look at it and that save's write is written over.
+- **Saving.** The valley's file is looked at with each save, in the quit box, and as she leaves the
+  valley in any way, even if she has made no move. One that has been removed is then written again.
+  A save fails if the file is no longer the one that this copy last read or wrote, as when another
+  copy played there while this one had no folder. One that fails is tried again several times a
+  second, and as she leaves the valley.
