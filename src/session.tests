@@ -607,3 +607,53 @@ test "of two copies that start at once, just one gets the valley" with scenarios
     expect copies.count(program => screen_of(program).contains("The trick.")) == 1
   })
 }
+
+test "v goes on from the last valley to valley 0, with no help" with scenarios {
+  in_empty_folder(() => {
+    program = launch("4294967295", "\r" + idle_game, "You retire to a ditch of your own digging.")
+    screen = type_until(program, "v", "Summer 1/10")
+    expect screen.contains("100 days") and not screen.contains("The trick.")
+    _ = type_until(program, "q", "its number, 0.")
+  })
+}
+
+test "if she asks to quit from the help and then plays on, the help is gone" with scenarios {
+  in_empty_folder(() => {
+    program = launch("7", "q", "Quit?")
+    screen = type_until(program, "n", "? help  q quit")
+    expect screen.contains("100 days") and not screen.contains("The trick.")
+  })
+}
+
+test "another valley's file is refused, and the list says why until she moves" with scenarios {
+  in_empty_folder(() => {
+    quit(launch("7", "\rj", "99 days"))
+    wait(1s)
+    sevens = kept_bytes(7) else panic("nothing is kept")
+    write_file("games/valley-8.kept", sevens)
+
+    refusal = "Valley 8 can't be read from valley-8.kept."
+    chooser = launch("", "\r", refusal)
+    expect listed(screen_of(chooser))[0] == "> Valley 8 can't be read"
+    type_blindly(chooser, "k")
+    expect screen_of(chooser).contains(refusal)
+    expect not type_until(chooser, "j", "> Valley 7").contains(refusal)
+    expect run_command("8").exit_code == 1 and kept_bytes(8) == sevens
+  })
+}
+
+test "on a terminal that's too small for the list, only Ctrl-C does anything" with scenarios {
+  in_empty_folder(() => {
+    quit(launch("7", "\rj", "99 days"))
+    chooser = scenarios.start_command("", has_terminal: true)
+    chooser.resize(79, 24)
+    _ = type_until(chooser, "", "This game needs a terminal of 80 by 24.")
+    type_blindly(chooser, "\rnq")
+    chooser.resize(80, 24)
+    _ = type_until(chooser, "", "Your valleys")
+    chooser.resize(79, 24)
+    _ = type_until(chooser, "", "This game needs a terminal of 80 by 24.")
+    depart(chooser, :ctrl_c)
+    expect chooser.wait_for_exit(1s) == 130
+  })
+}

@@ -608,3 +608,32 @@ test "no run of keys breaks the screen" (choices: List<u8>, in_last_summer: Bool
       .contains(if app.mode is :reading_help { "The trick" } else { "Summer" })
   }
 }
+
+test "while she looks, ? and q do nothing, and a sketch can be changed or rubbed out" {
+  var app = App.new(7)
+  looking = press(edit app, "x")
+  expect press(edit app, "?") == looking and press(edit app, "q") == looking
+  expect glyph_at(press(edit app, "jdj"), 10, 1) == "══"
+
+  planted = press(edit app, "kpj")
+  expect glyph_at(planted, 10, 1) == "ψ " and planted.contains("Roots  2")
+
+  bare = press(edit app, "kpj")
+  expect glyph_at(bare, 10, 1) == glyph_at(looking, 10, 1) and bare.contains("Roots  0")
+  expect bare.contains("100 days")
+}
+
+test "a store's dialog starts at the good that she carries, or has left there" {
+  var app = App.new(7)
+  expect press(edit app, "\rjl\rj\rs").contains("Stored 1 amber")
+  expect press(edit app, "\r\rt").contains("99 days left  16 coins  pack 1/10")
+}
+
+test "a forecast stays through steps and undo, but not through a winter" {
+  var app = App.new(7)
+  undone = press(edit app, "fjju")
+  expect undone.contains("99 days") and undone.contains("LOW FLOOD")
+
+  wintered = press(edit app, "wy\r")
+  expect wintered.contains("Summer 2/10") and not wintered.contains("FLOOD")
+}
