@@ -123,29 +123,42 @@ pub fn Slot.save(edit self, entry: Entry) -> Bool {
   {
     @take_lock(folder)
     found = read_file(folder, @seed)
-    if found is some(contents) and not @known.has(contents) { return false }
+    if not @recognizes(found) { return false }
 
     wanted = file_for(entry)
-    if found != wanted or @is_in_doubt {
-      @is_in_doubt = true
-      if wanted is some(contents) {
-        @known.retain(version => found == version)
-        @known.push(contents)
-        io.save(path_of(folder, @seed), contents)
-      } else {
-        io.remove(path_of(folder, @seed))
-      }
-
-      @is_in_doubt = false
-    }
-
-    @known.retain(version => wanted == version)
-
-    // A sync can take seconds, during which anything may have happened to the file.
-    read_file(folder, @seed) == wanted
+    if found != wanted or @is_in_doubt { @write(folder, found, wanted) }
+    @confirm(folder, wanted)
   } catch _ {
     false
   }
+}
+
+// Whether this copy may write over what it found. With no file, there's nothing to lose.
+fn Slot.recognizes(self, found: List<u8>?) -> Bool {
+  if found is some(contents) { @known.has(contents) } else { true }
+}
+
+// Replaces what was found with what's wanted. If this fails, the slot is left in doubt.
+fn Slot.write(edit self, folder: Path, found: List<u8>?, wanted: List<u8>?) {
+  @is_in_doubt = true
+  if wanted is some(contents) {
+    // A write that fails may leave either version, and the next save has to recognize both.
+    @known = if found is some(previous) { [previous, contents] } else { [contents] }
+    io.save(path_of(folder, @seed), contents)
+  } else {
+    io.remove(path_of(folder, @seed))
+  }
+
+  @is_in_doubt = false
+}
+
+// Ends a save that has put what's wanted on the disk. Returns true if it's still there.
+fn Slot.confirm(edit self, folder: Path, wanted: List<u8>?) -> Bool {
+  // If an older version turns up from now on, someone else put it there, so it's left alone.
+  @known.retain(version => wanted == version)
+
+  // A sync can take seconds, during which anything may have happened to the file.
+  read_file(folder, @seed) == wanted
 }
 
 spec fn is_among(found: List<u8>?, known: [List<u8>]) -> Bool {
