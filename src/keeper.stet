@@ -22,16 +22,17 @@ pub type Desk {
   // What the open valley's file should hold.
   latest: Entry? = none,
   // Whether that has yet to be saved.
-  needs_saving: Bool = false,
+  is_due: Bool = false,
   // Whether the last save failed, or if there has been none, whether the folder couldn't be used.
-  has_failed: Bool = false,
+  is_failing: Bool = false,
 }
 
 pub fn Desk.new() -> Desk { Desk {} }
 
 fn Desk.switch_to(edit self, take slot: Slot, take entry: Entry) {
-  has_failed = not slot.is_locked()
-  self = Desk { slot, latest: entry, needs_saving: has_failed, has_failed }
+  // Without a lock a save is due at once, since each save tries again to take one.
+  is_failing = not slot.is_locked()
+  self = Desk { slot, latest: entry, is_due: is_failing, is_failing }
   changed.wake_all()
 }
 
@@ -41,42 +42,45 @@ fn Desk.post(edit self, take record: Record) {
   if entry.record == record { return }
 
   entry = entry.updated(record, Clock.now())
-  @needs_saving = true
+  @is_due = true
   changed.wake_all()
 }
 
-fn Desk.is_due(self) -> Bool { @needs_saving }
+fn Desk.is_due(self) -> Bool { @is_due }
 
 fn Desk.is_busy(self) -> Bool { @latest is not none and @slot is none }
 
-fn Desk.is_failing(self) -> Bool { @has_failed }
+fn Desk.is_failing(self) -> Bool { @is_failing }
 
 fn Desk.start_save(edit self) -> (Slot, Entry)? {
   entry = try @latest
   slot = try @slot.take()
-  @needs_saving = false
+  @is_due = false
   (slot, entry)
 }
 
 fn Desk.end_save(edit self, take slot: Slot, is_saved: Bool) {
+  was_failing = @is_failing
   @slot = slot
-  if @has_failed == is_saved { failing_changed.wake_all() }
-  @has_failed = not is_saved
-  if not is_saved { @needs_saving = true }
+  @is_failing = not is_saved
+  if @is_failing { @is_due = true }
+  if @is_failing != was_failing { failing_changed.wake_all() }
   changed.wake_all()
 }
 
 // Opens a valley, and closes the one that was open. If it fails, that one stays open.
 pub fn open(seed: u32) -> Record {
   (slot, entry) = folder.open(seed)
-  _ = save()
+
+  // This is the last save of the valley that she's leaving, if any. She goes on even if it fails.
+  _ = check_file_and_save()
   Keeper.switch_to(slot, entry)
   entry.record
 }
 
 // Returns true once all that has been posted is on the disk, or false if it couldn't be saved. It
 // looks at the file even if there's nothing new, and carries on after a signal.
-pub fn save() -> Bool {
+pub fn check_file_and_save() -> Bool {
   // The only limit is main's `time_to_stop`. `as_cleanup` would give up sooner.
   tasks.uncanceled(forever, () => {
     if not changed.wait_until(() => not Keeper.is_busy()) { return false }
@@ -87,13 +91,16 @@ pub fn save() -> Bool {
   })
 }
 
-// Like `save`, but if there's nothing new it trusts the last one, and leaves the disk alone.
-pub fn save_changes() -> Bool { not (Keeper.is_due() or Keeper.is_busy()) or save() }
+// If no save is due or under way, this trusts the last one, and returns true without a look at the
+// file.
+pub fn save_if_due() -> Bool {
+  if Keeper.is_due() or Keeper.is_busy() { check_file_and_save() } else { true }
+}
 
 // Runs until it's canceled.
 pub fn keep_saving() {
   while changed.wait_until(() => Keeper.is_due()) {
-    _ = save()
+    _ = check_file_and_save()
     if tasks.sleep(save_interval) is not :woke { return }
   }
 }

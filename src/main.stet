@@ -33,7 +33,7 @@ SavesBeforeSuspending is ScreenIo {
   forward size, palette, is_full_screen, hold, release, draw, write, read, wait_for_resize
 
   fn suspend(self) -> ScreenIo.suspend {
-    _ = keeper.save()
+    session.suspend()
     ScreenIo.suspend()
   }
 }

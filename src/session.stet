@@ -54,7 +54,7 @@ fn show_game(edit app: App) {
   // A flood or an ending is drawn only after a save, or else with the warning.
   claim before view.show(shown) {
     if shown.mode is :flooding(_) | :retired(_) {
-      shown.is_unsaved or last keeper.save_changes returned true
+      shown.is_unsaved or last keeper.save_if_due returned true
     }
   }
 
@@ -68,25 +68,35 @@ fn show_game(edit app: App) {
     { app = open(seed) } catch Obstacle(obstacle) { app.message = story.obstacle(obstacle) }
   }
 
-  // While saves are failing she's being told so, and trying again is left to the keeper.
-  app.is_unsaved = Keeper.is_failing() or not save_before_showing(app.mode)
+  if Keeper.is_failing() {
+    // Trying again is left to the keeper, so that no key waits for a disk that's failing.
+    app.is_unsaved = true
+  } else {
+    is_saved = wait_for_disk_before(app.mode)
+    app.is_unsaved = not is_saved
+  }
 
   view.show(edit app)
 }
 
 // Waits for the disk if the screen is about to say that the game is kept, or to show what mustn't
 // be lost. Returns false if that save fails.
-fn save_before_showing(mode: Mode) -> Bool {
+fn wait_for_disk_before(mode: Mode) -> Bool {
   match mode {
-    :quitting => keeper.save()
-    :flooding(_) | :retired(_) => keeper.save_changes()
+    :quitting => keeper.check_file_and_save()
+    :flooding(_) | :retired(_) => keeper.save_if_due()
     else => true
   }
 }
 
-// Saves whatever is left to save as the program ends.
+// Saves before Ctrl-Z suspends the game. There's nothing to post, since the view suspends between
+// keys, when the last pass of the key before has posted all that she did.
+pub fn suspend() { _ = keeper.check_file_and_save() }
+
+// Saves whatever is left to save as the program ends. The view has stopped, so this doesn't count
+// on another pass to post what the last one did.
 pub fn finish(page: Page) {
   :playing(app) = page else return
   Keeper.post(app.record())
-  _ = keeper.save()
+  _ = keeper.check_file_and_save()
 }
