@@ -1,5 +1,6 @@
-// Rivers and valleys for the tests to share.
+// Rivers, valleys and a walk across them, for the tests to share.
 import ./erosion { Soil }
+import ./game { Game }
 import ./grid { Cell, cell_count, height, width }
 import ./river { River }
 import ./valley { Plot, Valley }
@@ -50,4 +51,13 @@ pub fn valley_with_a_worn_neck() -> Valley {
   worn.plots[Cell { x: 10, y: 6 }.index()].wear = 9  // Its bend is 2.
   worn.plots[Cell { x: 11, y: 6 }.index()].wear = 8  // Its bend is 3.
   worn
+}
+
+// She walks from Quibble's town along the north edge, and then due south to the goal.
+pub fn walk_to(edit current: Game, goal: Cell) {
+  while current.at.x != goal.x {
+    current.walk(if current.at.x < goal.x { :east } else { :west })
+  }
+
+  while current.at != goal { current.walk(:south) }
 }

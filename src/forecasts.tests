@@ -3,13 +3,14 @@ import random { Rng }
 import extra/tui { Frame, Style }
 import ./app { App, Survey }
 import ./erosion { Flood }
+import ./fixtures { walk_to }
 import ./game { Game }
 import ./goods { Good, Load }
 import ./grid { Cell, Direction }
 import ./landscape
 import ./map_view
 import ./river { Kingdom }
-import ./screens { frame_after, glyph_at, message_on, press }
+import ./screens { frame_after, glyph_at, message_on, press, screen_after }
 import ./valley { Cover, Valley }
 
 fn kingdom(played: Game, cell: Cell) -> Kingdom? { played.valley.river.kingdom_at(cell) }
@@ -194,8 +195,8 @@ fn panel_figure(screen: Str, word: Str) -> Int? {
 }
 
 fn screen_looking_at(played: Game, cell: Cell) -> Text {
-  var app = App { game: played, mode: :surveying(Survey { cursor: cell, sketch: played.valley }) }
-  press(edit app, "")
+  survey = Survey { cursor: cell, sketch: played.valley }
+  screen_after(App { game: played, mode: :surveying(survey) }, "")
 }
 
 test "the panel's three fates come true, in every cell" {
@@ -291,13 +292,8 @@ fn shortcuts(valley: Valley) -> List<List<Cell>> {
 fn about_to_finish(take valley: Valley, ditch: [Cell]) -> Game {
   for cell in ditch[..ditch.size - 1] { work(edit valley, cell, :ditch) }
 
-  last = ditch[ditch.size - 1]
   var played = Game.in_valley(valley)
-  while played.at.x != last.x {
-    played.walk(if played.at.x < last.x { :east } else { :west })
-  }
-
-  while played.at != last { played.walk(:south) }
+  walk_to(edit played, ditch[ditch.size - 1])
   played
 }
 

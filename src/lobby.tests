@@ -1,19 +1,10 @@
-import extra/term_ui as ui
-import ./view
+import ./screens { press }
 
 // Valleys 0 and up, in that order.
 fn lobby_of(count: Size) -> Lobby {
   Lobby.new(List.filled_by(count, seed => {
     Listing { seed: u32(seed), played: Moment.epoch(), summary: :kept(none, 30) }
   }))
-}
-
-fn press(edit lobby: Lobby, keys: Str) -> Text {
-  var session = ui.Session.new((80, 24))
-  session.send_keys(keys, uses_alt: false)
-  session
-    .render((edit provider) => with ui.View = edit provider { view.show_lobby(edit lobby) })
-    .text()
 }
 
 test "arrows and letters both choose, and stop at the ends" {

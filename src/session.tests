@@ -179,7 +179,7 @@ test "the list has the last played first, and Enter resumes it" with scenarios {
     seven.type_text("q")
     wait(1s)
     four = launch("4", "\rll", "98 days")
-    four.type_text("\x03")
+    depart(four, :ctrl_c)
     wait(1s)
     quit(launch("9", "", "The trick."))
 
@@ -212,7 +212,7 @@ fn order_of_list() -> List<Int> {
 test "a valley that she left during a flood keeps its place until she plays it" with scenarios {
   in_empty_folder(() => {
     flooded = launch("7", "\rwy", "USUAL FLOOD")
-    flooded.type_text("\x03")
+    depart(flooded, :ctrl_c)
     expect flooded.wait_for_exit(1s) == 130
     quit(launch("8", "\rj", "99 days"))
     expect order_of_list() == [8, 7]

@@ -1,16 +1,14 @@
 import random
-import ./fixtures { looped_valley, valley_with_a_worn_neck }
+import ./fixtures { looped_valley, valley_with_a_worn_neck, walk_to }
 import ./grid { Cell }
 import ./market { Decree, Fuss, Prices }
-import ./screens { glyph_at, idle_game, message_on, press, render, trading_game }
+import ./screens {
+  camp_until, first_sale, first_trade, glyph_at, idle_game, message_on, press, render, screen_after,
+  trading_game,
+}
 
 // The peddler starts at (10, 0), due north of the loop's neck.
 fn looped_app() -> App { App { game: Game.in_valley(looped_valley(:loam)) } }
-
-fn screen_after(keys: Str) -> Text {
-  var app = looped_app()
-  press(edit app, keys)
-}
 
 test "the map shows the river, the soil and the banks that are crumbling" {
   var app = App { game: Game.in_valley(looped_valley(:sand)) }
@@ -20,57 +18,60 @@ test "the map shows the river, the soil and the banks that are crumbling" {
 }
 
 test "arrows and letters both walk" {
-  expect screen_after("jjlkh") == screen_after("\x1b[B\x1b[B\x1b[C\x1b[A\x1b[D")
-  expect screen_after("jjlkh").contains("95 days left")
-  expect screen_after("jjlkh").lines()[2].find('@') == 20
+  expect screen_after(looped_app(), "jjlkh")
+    == screen_after(looped_app(), "\x1b[B\x1b[B\x1b[C\x1b[A\x1b[D")
+  expect screen_after(looped_app(), "jjlkh").contains("95 days left")
+  expect screen_after(looped_app(), "jjlkh").lines()[2].find('@') == 20
 }
 
 test "a refusal is explained until the next step" {
-  expect screen_after("k").contains("no farther") and not screen_after("kj").contains("no farther")
+  expect screen_after(looped_app(), "k").contains("no farther")
+    and not screen_after(looped_app(), "kj").contains("no farther")
 }
 
 test "the panel describes the ground that she stands on" {
-  expect screen_after("").contains("Quibble market")
-  expect screen_after("j").contains("Inland Quibble")
-  expect screen_after("j".repeat(12)).contains("The river")
+  expect screen_after(looped_app(), "").contains("Quibble market")
+  expect screen_after(looped_app(), "j").contains("Inland Quibble")
+  expect screen_after(looped_app(), "j".repeat(12)).contains("The river")
 
-  bank = screen_after("j".repeat(13) + "hh")
+  bank = screen_after(looped_app(), "j".repeat(13) + "hh")
   expect bank.contains("Bank of Cavil") and bank.contains("8, loam (dig 7d)")
   expect bank.contains("+3, outside") and bank.contains("0 of 8")
 }
 
 test "the market's dialog buys and sells one crate, or as many as it can" {
-  expect screen_after("\r").contains("for sale")
-  expect screen_after("\rlllh\r").contains("24 coins  pack 2/10")
-  expect screen_after("\rjt\r").contains("2 coins  pack 2/10")
-  expect screen_after("\rts\x1b").contains("30 coins  pack 0/10")
+  expect screen_after(looped_app(), "\r").contains("for sale")
+  expect screen_after(looped_app(), "\rlllh\r").contains("24 coins  pack 2/10")
+  expect screen_after(looped_app(), "\rjt\r").contains("2 coins  pack 2/10")
+  expect screen_after(looped_app(), "\rts\x1b").contains("30 coins  pack 0/10")
 }
 
 test "buying all is refused only if she can't buy any" {
-  expect not screen_after("\rjt").contains("afford") and screen_after("\rjtt").contains("afford")
-  expect screen_after("\rkt").contains("only for sale across the river")
+  expect not screen_after(looped_app(), "\rjt").contains("afford")
+    and screen_after(looped_app(), "\rjtt").contains("afford")
+  expect screen_after(looped_app(), "\rkt").contains("only for sale across the river")
 }
 
 test "she's told the duty in midstream, before she pays it" {
-  expect screen_after("\rll\r" + "j".repeat(12)).contains("Cavil will want 12 coins")
-  expect screen_after("\rll\r" + "j".repeat(13)).contains("charge you 12 coins")
-  expect screen_after("j".repeat(13)).contains("nothing to charge")
+  expect screen_after(looped_app(), "\rll\r" + "j".repeat(12)).contains("Cavil will want 12 coins")
+  expect screen_after(looped_app(), "\rll\r" + "j".repeat(13)).contains("charge you 12 coins")
+  expect screen_after(looped_app(), "j".repeat(13)).contains("nothing to charge")
 }
 
 test "stored goods show on the map, and in the panel" {
   stored = "\rt\rj\rsl\r"
-  expect screen_after(stored).contains("Stored 9 wool")
-    and screen_after(stored).contains("pack 1/10")
-  expect screen_after(stored + "j").lines()[2].find_bytes("[]") == 20
-  expect screen_after("j".repeat(12) + "\r").contains("can't do that in the river")
+  expect screen_after(looped_app(), stored).contains("Stored 9 wool")
+    and screen_after(looped_app(), stored).contains("pack 1/10")
+  expect screen_after(looped_app(), stored + "j").lines()[2].find_bytes("[]") == 20
+  expect screen_after(looped_app(), "j".repeat(12) + "\r").contains("can't do that in the river")
 }
 
 test "a store's dialog counts each good, and the panel lists the store that she's looking at" {
   stored = "\rlllljl\rj\rhhhjh"
-  expect dialog_rows(screen_after(stored))[1..5]
+  expect dialog_rows(screen_after(looped_app(), stored))[1..5]
     == ["wool 3 1", "amber 1 -", "salt - -", "silk - -"]
-  expect screen_after(stored + "\rjxk").contains("Stored 3 wool, 1 amber")
-  expect not screen_after(stored + "\rxj").contains("Stored")
+  expect screen_after(looped_app(), stored + "\rjxk").contains("Stored 3 wool, 1 amber")
+  expect not screen_after(looped_app(), stored + "\rxj").contains("Stored")
 }
 
 // The words on each line of the open dialog.
@@ -93,12 +94,11 @@ test "before she camps she sees what's at stake, and afterward what happened" {
 }
 
 test "the camp box warns of a swim, even with ten crates of each fate" {
-  first_trade = "\rt\rhhhhhjjjjjjjjdldldjjhwy\rjjjjjjjlllllllll\rs\rwy\r"
   salt_by_the_town = "\rt\rk\rs\rj"
   salt_to_the_neck = "\rt\r" + "h".repeat(7) + "k".repeat(12)
   store_and_dig = "k\rs\rjdldld" + "j".repeat(12) + "l".repeat(5)
-  keys = first_trade + salt_by_the_town + salt_to_the_neck + store_and_dig + salt_to_the_neck
-  expect valley_7_after(keys + "w")
+  third_summer = salt_by_the_town + salt_to_the_neck + store_and_dig + salt_to_the_neck
+  expect screen_after(App.new(7), first_sale + "wy\r" + third_summer + "w")
     .contains("usual  10 over the border, 10 on the same side, 10 lost, you swim")
 }
 
@@ -110,9 +110,11 @@ test "the spring's news fits on the screen, even with all the crates that a game
 }
 
 test "ditches and willows show on the map, and in the panel" {
-  expect screen_after("jd").contains("loam ditch") and screen_after("jdj").contains("══")
-  expect screen_after("jp").contains("4, sapling willow") and screen_after("jpj").contains("ψ")
-  expect screen_after("jpj").contains("Roots  2")
+  expect screen_after(looped_app(), "jd").contains("loam ditch")
+    and screen_after(looped_app(), "jdj").contains("══")
+  expect screen_after(looped_app(), "jp").contains("4, sapling willow")
+    and screen_after(looped_app(), "jpj").contains("ψ")
+  expect screen_after(looped_app(), "jpj").contains("Roots  2")
 }
 
 test "a ditch through a neck isn't promised to work if a flood would pass it by" {
@@ -123,12 +125,12 @@ test "a ditch through a neck isn't promised to work if a flood would pass it by"
 }
 
 test "the help warns that the river may pass a ditch by" {
-  page = screen_after("?").words().list().join(" ")
+  page = screen_after(looped_app(), "?").words().list().join(" ")
   expect page.contains("the river may find an easier way") and not page.contains("to make sure")
 }
 
 test "a ditch in the last summer isn't promised a spring" {
-  expect message_on(screen_after("wy\r".repeat(9) + "jd"))
+  expect message_on(screen_after(looped_app(), camp_until(10) + "jd"))
     == "You dig a ditch, though you'll retire before another flood."
 }
 
@@ -159,30 +161,30 @@ test "f draws each flood's forecast in turn, and then puts it away" {
 }
 
 test "she can look at any cell without spending a day" {
-  far = screen_after("x" + "j".repeat(13) + "hh")
+  far = screen_after(looped_app(), "x" + "j".repeat(13) + "hh")
   expect far.contains("Bank of Cavil")
     and far.contains("100 days left")
     and glyph_at(far, 8, 13) == "><"
-  expect glyph_at(screen_after("xkkk"), 10, 0) == "><"
+  expect glyph_at(screen_after(looped_app(), "xkkk"), 10, 0) == "><"
 }
 
 test "a sketched ditch changes the forecast, and is gone when she walks on" {
   sketched = "x" + "jjjjjjdld" + "jjjj"
-  expect screen_after(sketched).contains("low    passes to Cavil")
-  expect screen_after(sketched + "kkkkdjjjj").contains("low    stays in Quibble")
-  expect screen_after(sketched + "x") == screen_after("")
+  expect screen_after(looped_app(), sketched).contains("low    passes to Cavil")
+  expect screen_after(looped_app(), sketched + "kkkkdjjjj").contains("low    stays in Quibble")
+  expect screen_after(looped_app(), sketched + "x") == screen_after(looped_app(), "")
 }
 
 test "a sketch can't go on rock, or replace what's really there" {
-  expect glyph_at(screen_after("xhdj"), 9, 0) == "^^"
-  expect screen_after("jpxd").contains("sapling willow")
-  expect screen_after("jxp").contains("sapling willow")
+  expect glyph_at(screen_after(looped_app(), "xhdj"), 9, 0) == "^^"
+  expect screen_after(looped_app(), "jpxd").contains("sapling willow")
+  expect screen_after(looped_app(), "jxp").contains("sapling willow")
 }
 
 test "u takes back one move at a time, and skips what was refused" {
-  expect screen_after("jdu") == screen_after("j")
-  expect screen_after("\rtt\rkjpdjduuuuu") == screen_after("")
-  expect screen_after("u").contains("nothing to undo")
+  expect screen_after(looped_app(), "jdu") == screen_after(looped_app(), "j")
+  expect screen_after(looped_app(), "\rtt\rkjpdjduuuuu") == screen_after(looped_app(), "")
+  expect screen_after(looped_app(), "u").contains("nothing to undo")
 }
 
 test "whatever she types in a summer, a refusal costs nothing and undo takes it all back" {
@@ -205,18 +207,14 @@ test "whatever she types in a summer, a refusal costs nothing and undo takes it 
 }
 
 test "a spring can't be undone" {
-  expect screen_after("jwy\ru").contains("nothing to undo")
-    and screen_after("jwy\ru").contains("Summer 2")
+  expect screen_after(looped_app(), "jwy\ru").contains("nothing to undo")
+    and screen_after(looped_app(), "jwy\ru").contains("Summer 2")
 }
 
 test "the whole of next summer's decree is on the screen" {
-  expect screen_after("").contains(story.proclamation(looped_app().game.coming_decree()))
+  expect screen_after(looped_app(), "")
+    .contains(story.proclamation(looped_app().game.coming_decree()))
   expect story.proclamation(Decree { fuss: each(Fuss.all), good: each(Good.all) }).size <= 80
-}
-
-fn valley_7_after(keys: Str) -> Text {
-  var app = App.new(7)
-  press(edit app, keys)
 }
 
 test "g takes her and her pack to market, and one u takes the whole trip back" {
@@ -233,7 +231,7 @@ test "g takes her and her pack to market, and one u takes the whole trip back" {
 
 test "once the river has moved her over the border, g goes to that side's town" {
   var app = App.new(7)
-  screen = press(edit app, screens.first_trade + "wy\rg")
+  screen = press(edit app, first_trade + "wy\rg")
   expect message_on(screen) == "You reach Cavil's market in 16 days."
   expect screen.contains("84 days left")
   expect press(edit app, "\rs\r").contains("100 coins  pack 0/10")
@@ -251,15 +249,15 @@ test "from midstream, g goes back to the side that she left" {
 test "g cuts across the other kingdom only with an empty pack" {
   // She wades in from the east at (18, 12), with a wide tongue of Cavil between her and town.
   keys = "l".repeat(11) + "j".repeat(11) + "hhhjg"
-  expect message_on(valley_7_after(keys)) == "You reach Quibble's market in 22 days."
+  expect message_on(screen_after(App.new(7), keys)) == "You reach Quibble's market in 22 days."
 
-  laden = valley_7_after("\rl\r" + keys)
+  laden = screen_after(App.new(7), "\rl\r" + keys)
   expect message_on(laden) == "You reach Quibble's market in 28 days."
   expect laden.contains("42 days left  27 coins  pack 1/10")
 }
 
 test "g may use her last day" {
-  screen = valley_7_after("hhhhh" + "hl".repeat(45) + "g")
+  screen = screen_after(App.new(7), "hhhhh" + "hl".repeat(45) + "g")
   expect screen.contains("  0 days left") and screen.contains("Quibble market")
 }
 
@@ -280,27 +278,24 @@ test "in town, g says so, and isn't a move" {
 }
 
 test "both of g's messages say 1 day for one" {
-  screen = valley_7_after("gujg")
+  screen = screen_after(App.new(7), "gujg")
   expect message_on(screen) == "You reach Quibble's market in 1 day." and screen.contains("98 days")
-  expect message_on(valley_7_after("jp" + "hl".repeat(48) + "g"))
+  expect message_on(screen_after(App.new(7), "jp" + "hl".repeat(48) + "g"))
     == "Town is 1 day away, and you have 0 left."
 }
 
 test "g does nothing while she looks, reads the help, has a box open or watches a flood" {
   var app = App.new(7)
-  summers = each("", "wy\r".repeat(9))
+  summers = each("", camp_until(10))
   screen = press(edit app, summers + "hhhhh" + each("x", "?", "\r", "q", "qr", "w", "wy"))
   before = copy app
   expect press(edit app, "g") == screen and app == before
 }
 
 test "a g that did nothing isn't saved up for when she walks again" {
-  screen = valley_7_after("hhhhhxgx\rg\r")
+  screen = screen_after(App.new(7), "hhhhhxgx\rg\r")
   expect screen.contains("95 days left") and glyph_at(screen, 5, 0) == "@ "
 }
-
-// She spends every winter in town.
-fn valley_7_in_summer(summer: Int) -> Text { valley_7_after("wy\r".repeat(summer - 1)) }
 
 // The line below the status line, the map and the legend.
 fn news_on(screen: Str) -> Text { screen.lines()[grid.height + 2].trim() }
@@ -321,34 +316,30 @@ const cheap = Prices { home: 3, abroad: 10, duty: 6 }
 const dear = Prices { home: 14, abroad: 36, duty: 20 }
 
 test "a craze for amber is proclaimed with its price and its duty" {
-  expect news_on(valley_7_in_summer(2))
+  expect news_on(screen_after(App.new(7), camp_until(2)))
     == "Next summer, Cavil craves amber: its price is 54, its duty 32."
-  expect prices_on(valley_7_in_summer(3))
+  expect prices_on(screen_after(App.new(7), camp_until(3)))
     == [cheap, Prices { home: 14, abroad: 54, duty: 32 }, cheap, dear]
 }
 
 test "a craze for salt in the last summer is proclaimed with its price and its duty" {
-  expect news_on(valley_7_in_summer(9))
+  expect news_on(screen_after(App.new(7), camp_until(9)))
     == "Next summer, Quibble craves salt: its price is 15, its duty 9."
-  expect prices_on(valley_7_in_summer(10))
+  expect prices_on(screen_after(App.new(7), camp_until(10)))
     == [cheap, dear, Prices { home: 3, abroad: 15, duty: 9 }, dear]
 }
 
 test "a crackdown and a glut are proclaimed with the figure that they leave alone too" {
-  expect news_on(valley_7_in_summer(1))
+  expect news_on(screen_after(App.new(7), camp_until(1)))
     == "Next summer, Quibble finds salt impertinent: its price is 10, its duty 12."
-  expect news_on(valley_7_in_summer(6))
+  expect news_on(screen_after(App.new(7), camp_until(6)))
     == "Next summer, Quibble finds silk rather last year: its price is 24, its duty 20."
-}
-
-fn screen_in_summer(seed: u32, summer: Int) -> Text {
-  var app = App.new(seed)
-  press(edit app, "wy\r".repeat(summer - 1))
 }
 
 test "a glut that follows a craze or a glut is proclaimed with the figures that she'll find" {
   glut = "Next summer, Cavil finds amber rather last year: its price is 24, its duty 20."
-  (eighth, ninth) = (screen_in_summer(3, 8), screen_in_summer(3, 9))
+  (eighth, ninth) =
+    (screen_after(App.new(3), camp_until(8)), screen_after(App.new(3), camp_until(9)))
   expect prices_on(eighth)[1] == Prices { home: 14, abroad: 54, duty: 32 }
   expect news_on(eighth) == glut
   expect prices_on(ninth)[1] == Prices { home: 14, abroad: 24, duty: 20 }
@@ -363,7 +354,7 @@ test "each kind of decree is proclaimed with its price and its duty, whatever ca
     (7, "Next summer, Cavil finds amber impertinent: its price is 36, its duty 40."),
     (9, "Next summer, Quibble finds silk rather last year: its price is 24, its duty 20."),
   )
-  expect news_on(screen_in_summer(2, summer)) == sentence
+  expect news_on(screen_after(App.new(2), camp_until(summer))) == sentence
 }
 
 // The prices that a player expects next summer. For the good that's named, she goes by this
@@ -404,8 +395,10 @@ test "every summer's prices and duties are just what she was told the summer bef
 
 test "a town's stall shows this summer's prices, and the crates that it has left" {
   in_cavil = each(false, true)
-  screen =
-    valley_7_after("wy\rwy\r" + (if in_cavil { "j".repeat(17) + "lllll" } else { "" }) + "\rll")
+  screen = screen_after(
+    App.new(7),
+    "wy\rwy\r" + (if in_cavil { "j".repeat(17) + "lllll" } else { "" }) + "\rll",
+  )
   expected: List<Text> = if in_cavil {
     ["wool 10 - -", "amber 54 - -", "salt 3 38 2", "silk 14 12 -"]
   } else {
@@ -418,25 +411,25 @@ test "a town's stall shows this summer's prices, and the crates that it has left
 test "a store on Quibble's name shows whole while she walks, looks or reads a forecast" {
   east = each(1..=5)
   stored = "\rt\r" + "l".repeat(east) + "\rs\rj"
-  screen = valley_7_after(stored + "f".repeat(each(0..=3)) + each("", "x"))
+  screen = screen_after(App.new(7), stored + "f".repeat(each(0..=3)) + each("", "x"))
   expect glyph_at(screen, 10 + east, 0) == "[]"
 }
 
 test "a store on Cavil's name shows whole" {
-  screen = valley_7_after("\rl\r" + "j".repeat(17) + "l".repeat(6) + "\rs\rk")
+  screen = screen_after(App.new(7), "\rl\r" + "j".repeat(17) + "l".repeat(6) + "\rs\rk")
   expect screen.contains("21 coins")
   expect glyph_at(screen, 16, 17) == "[]"
 }
 
 test "a town's name comes back when the store on it is emptied" {
-  top_row = valley_7_after("\rt\rl\rs\rj" + "k\rt\rj").lines()[1]
+  top_row = screen_after(App.new(7), "\rt\rl\rs\rj" + "k\rt\rj").lines()[1]
   expect top_row.contains("⌂⌂ Quibble ") and not top_row.contains("[]")
 }
 
 test "the peddler and the cursor are drawn over a store and a town's name" {
-  expect glyph_at(valley_7_after("l"), 11, 0) == "@ "
-  expect glyph_at(valley_7_after("\rt\rl\rs\r"), 11, 0) == "@]"
-  expect glyph_at(valley_7_after("\rt\rl\rs\r" + each("x", "jxk")), 11, 0) == "><"
+  expect glyph_at(screen_after(App.new(7), "l"), 11, 0) == "@ "
+  expect glyph_at(screen_after(App.new(7), "\rt\rl\rs\r"), 11, 0) == "@]"
+  expect glyph_at(screen_after(App.new(7), "\rt\rl\rs\r" + each("x", "jxk")), 11, 0) == "><"
 }
 
 // Each cell that holds goods has its mark, unless it's under the cursor.
@@ -460,17 +453,14 @@ fn check_stores_are_marked(app: App, screen: Str) {
 
 test "the map marks a store on any cell that can hold one" {
   set_time_limit(120s)
-  var app = worn_app()
+  var start = worn_app().game
   cell = Cell { x: each(0..grid.width), y: each(0..grid.height) }
-  app.game.buy(:wool)
-  while app.game.at.x != cell.x {
-    app.game.walk(if app.game.at.x < cell.x { :east } else { :west })
-  }
+  start.buy(:wool)
+  walk_to(edit start, cell)
+  if start.is_wading() { return }
 
-  while app.game.at != cell { app.game.walk(:south) }
-  if app.game.is_wading() { return }
-
-  app.game.store(:wool)
+  start.store(:wool)
+  var app = App { game: start }
   (away, back) = if cell.y == 0 { ("j", "k") } else { ("k", "j") }
 
   // She steps off it and reads each forecast. Then she looks at it, sketches a ditch there and
@@ -483,7 +473,7 @@ test "the map marks a store on any cell that can hold one" {
 
 test "after ten summers she retires, and can start again" {
   var app = worn_app()
-  expect press(edit app, "wy\r".repeat(9)).contains("your last summer")
+  expect press(edit app, camp_until(10)).contains("your last summer")
   expect press(edit app, "w").contains("Retire now?")
   expect press(edit app, "n").contains("Summer 10/10")
   expect press(edit app, "wy").contains("You made 30 coins")
@@ -513,8 +503,9 @@ test "a first purse or a larger one becomes her best, and an equal or a smaller 
 }
 
 test "an empty purse is her best if it's her first" {
-  expect valley_7_after("\rt\r" + idle_game).contains("That's your best")
-  expect valley_7_after("\rt\r" + idle_game + "r\rt\r" + idle_game).contains("best here is 0 coins")
+  expect screen_after(App.new(7), "\rt\r" + idle_game).contains("That's your best")
+  expect screen_after(App.new(7), "\rt\r" + idle_game + "r\rt\r" + idle_game)
+    .contains("best here is 0 coins")
 }
 
 test "the quit box asks before it discards the game, and leaves her best alone" {
@@ -527,13 +518,14 @@ test "the quit box asks before it discards the game, and leaves her best alone" 
 }
 
 test "q asks first, and says that the game is kept" {
-  expect screen_after("q").contains("game is kept") and screen_after("qn") == screen_after("")
+  expect screen_after(looped_app(), "q").contains("game is kept")
+    and screen_after(looped_app(), "qn") == screen_after(looped_app(), "")
 }
 
 test "the warning that the game isn't being saved shows whatever is open, and hides no figure" {
   var app = App { ..worn_app(), is_unsaved: true }
   expect prices_on(press(edit app, "")) == [cheap, dear, cheap, dear]
-  keys = each("", "?", "x", "f", "\r", "w", "wy", "qr", "wy\r".repeat(9) + "w", idle_game)
+  keys = each("", "?", "x", "f", "\r", "w", "wy", "qr", camp_until(10) + "w", idle_game)
   expect press(edit app, keys).count("This game isn't being saved") == 1
 }
 
@@ -561,21 +553,25 @@ test "a store stays marked as the flood sweeps up to it and over it" {
 }
 
 test "the help fits on the screen" {
-  page = screen_after("?")
+  page = screen_after(looped_app(), "?")
   expect page.contains("Let the River Carry It")
     and page.contains("ditch.")
     and not page.contains("…")
-  expect screen_after("?\r") == screen_after("")
+  expect screen_after(looped_app(), "?\r") == screen_after(looped_app(), "")
 }
 
 test "the line of keys and the help both mention g" {
-  expect screen_after("").lines()[23]
+  expect screen_after(looped_app(), "").lines()[23]
     == "←↑↓→ walk  g town  Enter goods  d dig  p plant  x look  f floods  u undo  w camp"
-  expect screen_after("?").words().list().join(" ").contains("g goes to your side's town")
+  expect screen_after(looped_app(), "?")
+    .words()
+    .list()
+    .join(" ")
+    .contains("g goes to your side's town")
 }
 
 test "the help says how games are kept, down to its last words" {
-  page = screen_after("?").words().list().join(" ")
+  page = screen_after(looped_app(), "?").words().list().join(" ")
   expect page.contains("RIVER_HOME") and page.contains("~/.let-the-river-carry-it")
   expect page.ends_with("another copy is playing it. Enter play q quit")
 }
