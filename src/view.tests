@@ -315,46 +315,42 @@ fn prices_on(screen: Str) -> List<Prices> {
 const cheap = Prices { home: 3, abroad: 10, duty: 6 }
 const dear = Prices { home: 14, abroad: 36, duty: 20 }
 
-test "a craze for amber is proclaimed with its price and its duty" {
-  expect news_on(screen_after(App.new(7), camp_until(2)))
-    == "Next summer, Cavil craves amber: its price is 54, its duty 32."
-  expect prices_on(screen_after(App.new(7), camp_until(3)))
-    == [cheap, Prices { home: 14, abroad: 54, duty: 32 }, cheap, dear]
+// The proclamation in this valley and summer, if she has spent every winter in town.
+fn proclaimed_in(seed: u32, summer: Int) -> Text {
+  news_on(screen_after(App.new(seed), camp_until(summer)))
 }
 
-test "a craze for salt in the last summer is proclaimed with its price and its duty" {
-  expect news_on(screen_after(App.new(7), camp_until(9)))
-    == "Next summer, Quibble craves salt: its price is 15, its duty 9."
-  expect prices_on(screen_after(App.new(7), camp_until(10)))
-    == [cheap, dear, Prices { home: 3, abroad: 15, duty: 9 }, dear]
+test proclaimed_in {
+  // A craze has both of its figures, even if it's for the last summer.
+  7, 2 => "Next summer, Cavil craves amber: its price is 54, its duty 32."
+  7, 9 => "Next summer, Quibble craves salt: its price is 15, its duty 9."
+
+  // A crackdown and a glut have the figure that they leave alone too.
+  7, 1 => "Next summer, Quibble finds salt impertinent: its price is 10, its duty 12."
+  7, 6 => "Next summer, Quibble finds silk rather last year: its price is 24, its duty 20."
+
+  // A glut that follows a craze or a glut has the figures that she'll find.
+  3, 8 => "Next summer, Cavil finds amber rather last year: its price is 24, its duty 20."
+  3, 9 => "Next summer, Cavil finds amber rather last year: its price is 24, its duty 20."
+
+  // So has each kind of decree, whatever came before it.
+  2, 3 => "Next summer, Cavil craves wool: its price is 15, its duty 9."
+  2, 5 => "Next summer, Cavil craves amber: its price is 54, its duty 32."
+  2, 6 => "Next summer, Cavil finds amber impertinent: its price is 36, its duty 40."
+  2, 7 => "Next summer, Cavil finds amber impertinent: its price is 36, its duty 40."
+  2, 9 => "Next summer, Quibble finds silk rather last year: its price is 24, its duty 20."
 }
 
-test "a crackdown and a glut are proclaimed with the figure that they leave alone too" {
-  expect news_on(screen_after(App.new(7), camp_until(1)))
-    == "Next summer, Quibble finds salt impertinent: its price is 10, its duty 12."
-  expect news_on(screen_after(App.new(7), camp_until(6)))
-    == "Next summer, Quibble finds silk rather last year: its price is 24, its duty 20."
+// The prices that she finds there.
+fn prices_in(seed: u32, summer: Int) -> List<Prices> {
+  prices_on(screen_after(App.new(seed), camp_until(summer)))
 }
 
-test "a glut that follows a craze or a glut is proclaimed with the figures that she'll find" {
-  glut = "Next summer, Cavil finds amber rather last year: its price is 24, its duty 20."
-  (eighth, ninth) =
-    (screen_after(App.new(3), camp_until(8)), screen_after(App.new(3), camp_until(9)))
-  expect prices_on(eighth)[1] == Prices { home: 14, abroad: 54, duty: 32 }
-  expect news_on(eighth) == glut
-  expect prices_on(ninth)[1] == Prices { home: 14, abroad: 24, duty: 20 }
-  expect news_on(ninth) == glut
-}
-
-test "each kind of decree is proclaimed with its price and its duty, whatever came before it" {
-  (summer, sentence) = each(
-    (3, "Next summer, Cavil craves wool: its price is 15, its duty 9."),
-    (5, "Next summer, Cavil craves amber: its price is 54, its duty 32."),
-    (6, "Next summer, Cavil finds amber impertinent: its price is 36, its duty 40."),
-    (7, "Next summer, Cavil finds amber impertinent: its price is 36, its duty 40."),
-    (9, "Next summer, Quibble finds silk rather last year: its price is 24, its duty 20."),
-  )
-  expect news_on(screen_after(App.new(2), camp_until(summer))) == sentence
+test prices_in {
+  7, 3  => [cheap, Prices { home: 14, abroad: 54, duty: 32 }, cheap, dear]
+  7, 10 => [cheap, dear, Prices { home: 3, abroad: 15, duty: 9 }, dear]
+  3, 8  => [cheap, Prices { home: 14, abroad: 54, duty: 32 }, cheap, dear]
+  3, 9  => [cheap, Prices { home: 14, abroad: 24, duty: 20 }, cheap, dear]
 }
 
 // The prices that a player expects next summer. For the good that's named, she goes by this
