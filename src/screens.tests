@@ -3,9 +3,13 @@
 import extra/term_ui as ui
 import extra/tui { Frame }
 import ./app { App }
+import ./fixtures { looped_valley, valley_with_a_worn_neck }
+import ./game { Game }
+import ./goods { Good }
 import ./grid
 import ./lobby { Lobby }
 import ./map_view
+import ./market { Prices }
 import ./view
 
 // README.md's first trade in valley 7, from after the help until she's ready to camp.
@@ -22,6 +26,14 @@ pub const idle_game: Text = camp_until(10) + "wy"
 
 // A whole game in valley 7 that makes 100 coins.
 pub const trading_game: Text = first_sale + "wy\r".repeat(8) + "wy"
+
+// The peddler starts at (10, 0), due north of the loop's neck.
+pub fn looped_app() -> App { App { game: Game.in_valley(looped_valley(:loam)) } }
+
+// She starts there too, but a usual or a high flood would cut off the loop.
+pub fn worn_app() -> App {
+  App { game: Game.in_valley(valley_with_a_worn_neck(), seed: 1) }
+}
 
 // A game or the list of valleys.
 pub trait Viewed { show_on(edit self, edit provider: ui.ViewProvider) }
@@ -67,3 +79,19 @@ pub fn glyph_at(screen: Str, x: Int, y: Int) -> Text {
     .map(char => "{char}")
     .join("")
 }
+
+pub fn figure(word: Str) -> u8 { u8(word.to_int() else panic("that isn't a number")) }
+
+// The table beside the foot of the map, which has a row for each good.
+pub fn prices_on(screen: Str) -> List<Prices> {
+  Good.all.map(good => {
+    words = screen.lines()[1 + grid.height - Good.all.size + Int(good)].words().list()
+    expect words.has(good.name)
+    figures = words.last_items(3).map(word => figure(word))
+    Prices { home: figures[0], abroad: figures[1], duty: figures[2] }
+  })
+}
+
+// The usual prices of wool and salt, and of amber and silk.
+pub const cheap = Prices { home: 3, abroad: 10, duty: 6 }
+pub const dear = Prices { home: 14, abroad: 36, duty: 20 }

@@ -1,14 +1,10 @@
 import random
-import ./fixtures { looped_valley, valley_with_a_worn_neck, walk_to }
+import ./fixtures { looped_valley, walk_to }
 import ./grid { Cell }
-import ./market { Decree, Fuss, Prices }
 import ./screens {
-  camp_until, first_sale, first_trade, glyph_at, idle_game, message_on, press, render, screen_after,
-  trading_game,
+  camp_until, cheap, dear, first_sale, glyph_at, idle_game, looped_app, message_on, press,
+  prices_on, render, screen_after, trading_game, worn_app,
 }
-
-// The peddler starts at (10, 0), due north of the loop's neck.
-fn looped_app() -> App { App { game: Game.in_valley(looped_valley(:loam)) } }
 
 test "the map shows the river, the soil and the banks that are crumbling" {
   var app = App { game: Game.in_valley(looped_valley(:sand)) }
@@ -134,10 +130,6 @@ test "a ditch in the last summer isn't promised a spring" {
     == "You dig a ditch, though you'll retire before another flood."
 }
 
-fn worn_app() -> App {
-  App { game: Game.in_valley(valley_with_a_worn_neck(), seed: 1) }
-}
-
 test "the panel says what each flood would do to her cell" {
   var app = worn_app()
   neck = press(edit app, "jjjjjj")
@@ -209,184 +201,6 @@ test "whatever she types in a summer, a refusal costs nothing and undo takes it 
 test "a spring can't be undone" {
   expect screen_after(looped_app(), "jwy\ru").contains("nothing to undo")
     and screen_after(looped_app(), "jwy\ru").contains("Summer 2")
-}
-
-test "the whole of next summer's decree is on the screen" {
-  expect screen_after(looped_app(), "")
-    .contains(story.proclamation(looped_app().game.coming_decree()))
-  expect story.proclamation(Decree { fuss: each(Fuss.all), good: each(Good.all) }).size <= 80
-}
-
-test "g takes her and her pack to market, and one u takes the whole trip back" {
-  var app = App.new(7)
-  neck = press(edit app, "\rt\rhhhhhjjjjjjjj")
-  expect neck.contains("87 days left")
-
-  screen = press(edit app, "g")
-  expect message_on(screen) == "You reach Quibble's market in 13 days."
-  expect screen.contains("74 days left  0 coins  pack 10/10")
-  expect app.game.at == game.town(:quibble) and app.mode is :walking
-  expect press(edit app, "u") == neck
-}
-
-test "once the river has moved her over the border, g goes to that side's town" {
-  var app = App.new(7)
-  screen = press(edit app, first_trade + "wy\rg")
-  expect message_on(screen) == "You reach Cavil's market in 16 days."
-  expect screen.contains("84 days left")
-  expect press(edit app, "\rs\r").contains("100 coins  pack 0/10")
-}
-
-test "from midstream, g goes back to the side that she left" {
-  var app = App.new(7)
-  expect press(edit app, "\rt\rjjjjj").contains("91 days left") and app.game.is_wading()
-
-  screen = press(edit app, "g")
-  expect message_on(screen) == "You reach Quibble's market in 7 days."
-  expect screen.contains("84 days left  0 coins  pack 10/10") and screen.contains("Quibble market")
-}
-
-test "g cuts across the other kingdom only with an empty pack" {
-  // She wades in from the east at (18, 12), with a wide tongue of Cavil between her and town.
-  keys = "l".repeat(11) + "j".repeat(11) + "hhhjg"
-  expect message_on(screen_after(App.new(7), keys)) == "You reach Quibble's market in 22 days."
-
-  laden = screen_after(App.new(7), "\rl\r" + keys)
-  expect message_on(laden) == "You reach Quibble's market in 28 days."
-  expect laden.contains("42 days left  27 coins  pack 1/10")
-}
-
-test "g may use her last day" {
-  screen = screen_after(App.new(7), "hhhhh" + "hl".repeat(45) + "g")
-  expect screen.contains("  0 days left") and screen.contains("Quibble market")
-}
-
-test "with too few days, g says how far town is, and isn't a move" {
-  var app = App.new(7)
-  _ = press(edit app, "jphhhh" + "hl".repeat(44))
-  before = copy app
-  expect message_on(press(edit app, "g")) == "Town is 5 days away, and you have 4 left."
-  expect app == App { ..before, message: app.message } and app.game.days == 4
-  expect press(edit app, "u").contains("  5 days left")
-}
-
-test "in town, g says so, and isn't a move" {
-  var app = App.new(7)
-  screen = press(edit app, "g")
-  expect message_on(screen) == "You're in town already." and screen.contains("100 days left")
-  expect press(edit app, "u").contains("nothing to undo") and app.record().is_empty()
-}
-
-test "both of g's messages say 1 day for one" {
-  screen = screen_after(App.new(7), "gujg")
-  expect message_on(screen) == "You reach Quibble's market in 1 day." and screen.contains("98 days")
-  expect message_on(screen_after(App.new(7), "jp" + "hl".repeat(48) + "g"))
-    == "Town is 1 day away, and you have 0 left."
-}
-
-test "g does nothing while she looks, reads the help, has a box open or watches a flood" {
-  var app = App.new(7)
-  summers = each("", camp_until(10))
-  screen = press(edit app, summers + "hhhhh" + each("x", "?", "\r", "q", "qr", "w", "wy"))
-  before = copy app
-  expect press(edit app, "g") == screen and app == before
-}
-
-test "a g that did nothing isn't saved up for when she walks again" {
-  screen = screen_after(App.new(7), "hhhhhxgx\rg\r")
-  expect screen.contains("95 days left") and glyph_at(screen, 5, 0) == "@ "
-}
-
-// The line below the status line, the map and the legend.
-fn news_on(screen: Str) -> Text { screen.lines()[grid.height + 2].trim() }
-
-fn figure(word: Str) -> u8 { u8(word.to_int() else panic("that isn't a number")) }
-
-// The table beside the foot of the map, which has a row for each good.
-fn prices_on(screen: Str) -> List<Prices> {
-  Good.all.map(good => {
-    words = screen.lines()[1 + grid.height - Good.all.size + Int(good)].words().list()
-    expect words.has(good.name)
-    figures = words.last_items(3).map(word => figure(word))
-    Prices { home: figures[0], abroad: figures[1], duty: figures[2] }
-  })
-}
-
-const cheap = Prices { home: 3, abroad: 10, duty: 6 }
-const dear = Prices { home: 14, abroad: 36, duty: 20 }
-
-// The proclamation in this valley and summer, if she has spent every winter in town.
-fn proclaimed_in(seed: u32, summer: Int) -> Text {
-  news_on(screen_after(App.new(seed), camp_until(summer)))
-}
-
-test proclaimed_in {
-  // A craze has both of its figures, even if it's for the last summer.
-  7, 2 => "Next summer, Cavil craves amber: its price is 54, its duty 32."
-  7, 9 => "Next summer, Quibble craves salt: its price is 15, its duty 9."
-
-  // A crackdown and a glut have the figure that they leave alone too.
-  7, 1 => "Next summer, Quibble finds salt impertinent: its price is 10, its duty 12."
-  7, 6 => "Next summer, Quibble finds silk rather last year: its price is 24, its duty 20."
-
-  // A glut that follows a craze or a glut has the figures that she'll find.
-  3, 8 => "Next summer, Cavil finds amber rather last year: its price is 24, its duty 20."
-  3, 9 => "Next summer, Cavil finds amber rather last year: its price is 24, its duty 20."
-
-  // So has each kind of decree, whatever came before it.
-  2, 3 => "Next summer, Cavil craves wool: its price is 15, its duty 9."
-  2, 5 => "Next summer, Cavil craves amber: its price is 54, its duty 32."
-  2, 6 => "Next summer, Cavil finds amber impertinent: its price is 36, its duty 40."
-  2, 7 => "Next summer, Cavil finds amber impertinent: its price is 36, its duty 40."
-  2, 9 => "Next summer, Quibble finds silk rather last year: its price is 24, its duty 20."
-}
-
-// The prices that she finds there.
-fn prices_in(seed: u32, summer: Int) -> List<Prices> {
-  prices_on(screen_after(App.new(seed), camp_until(summer)))
-}
-
-test prices_in {
-  7, 3  => [cheap, Prices { home: 14, abroad: 54, duty: 32 }, cheap, dear]
-  7, 10 => [cheap, dear, Prices { home: 3, abroad: 15, duty: 9 }, dear]
-  3, 8  => [cheap, Prices { home: 14, abroad: 54, duty: 32 }, cheap, dear]
-  3, 9  => [cheap, Prices { home: 14, abroad: 24, duty: 20 }, cheap, dear]
-}
-
-// The prices that a player expects next summer. For the good that's named, she goes by this
-// sentence's figures alone.
-fn prices_promised_by(sentence: Str) -> List<Prices> {
-  good = Good.all.first_where(each => sentence.contains(each.name)) else panic("it names no good")
-  expect sentence.contains(if good is :wool | :amber { "Cavil" } else { "Quibble" })
-
-  var promised: List<Prices> = [cheap, dear, cheap, dear]
-  edit prices = promised[Int(good)]
-  prices.abroad = figure_after(sentence, "its price is ")
-  prices.duty = figure_after(sentence, "its duty ")
-  promised
-}
-
-fn figure_after(sentence: Str, lead: Str) -> u8 {
-  rest = sentence.cut_text(lead).1 else panic("a figure is missing from {sentence}")
-  figure(rest.cut(' ').0.trim_chars(ascii_set(",.")))
-}
-
-test "every summer's prices and duties are just what she was told the summer before" {
-  var sentences = Set<Text>()
-  for seed in 0..12 {
-    var app = App { game: Game.in_valley(looped_valley(:clay), u32(seed)) }
-    var screen = press(edit app, "")
-    expect prices_on(screen) == [cheap, dear, cheap, dear]
-    while not app.game.is_last_summer() {
-      sentence = news_on(screen)
-      screen = press(edit app, "wy\r")
-      expect (sentence, prices_on(screen)) == (sentence, prices_promised_by(sentence))
-      sentences.add(sentence)
-    }
-  }
-
-  // These games have to meet every decree, including any kind that's added later.
-  expect sentences.size == Fuss.all.size * Good.all.size
 }
 
 test "a town's stall shows this summer's prices, and the crates that it has left" {
