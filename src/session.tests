@@ -2,18 +2,12 @@
 import server/scenarios {
   CommandResult, HostProcess, read_file, remove_file, run_command, set_disk_fault, wait, write_file,
 }
-import ./main
 import ./records { Entry, Progress, Record }
 import ./screens { first_trade, glyph_at, idle_game, message_on, trading_game }
 import ./terminals {
-  Departure, depart, kept_bytes, kill, launch, leave, quit, screen_of, type_until,
+  Departure, Stage, damage, depart, in_empty_folder, kept_before_trips, kept_bytes, kill, launch,
+  launch_to, leave, listed, quit, resumed, screen_of, the_list, type_blindly, type_until, unsaved,
 }
-
-fn in_empty_folder(scene: fn()) {
-  scenarios.run(main.main, autostart: false, settings: ["RIVER_HOME=games"], scene)
-}
-
-const resumed = "You take up where you left off."
 
 fn ditches(screen: Str) -> Int { screen.count("══") }
 
@@ -39,9 +33,6 @@ test "she comes back to the end of a trip, and one u takes it back" with scenari
     expect glyph_at(type_until(back, "u", "95 days"), 5, 0) == "@ "
   })
 }
-
-// The last release without `g` wrote this, after the first trade's walk, a store and a willow.
-const kept_before_trips: [u8] = embed "testdata/before-trips.kept"
 
 test "a game that was kept before there were trips still opens" with scenarios {
   in_empty_folder(() => {
@@ -123,15 +114,6 @@ test "a valley is refused while another copy has it, until that one is killed" w
   })
 }
 
-// Cuts the valley's file to half its length, or changes one of its bytes.
-fn damage(seed: u32) -> List<u8> {
-  var contents = kept_bytes(seed) else panic("nothing is kept")
-  middle = contents.size / 2
-  if each(true, false) { contents.truncate(middle) } else { contents[middle] ^= 1 }
-  write_file("games/valley-{seed}.kept", contents)
-  contents
-}
-
 test "a damaged file is named and left as it is, and other valleys still work" with scenarios {
   in_empty_folder(() => {
     quit(launch("4", "\rll", "98 days"))
@@ -155,139 +137,6 @@ test "if v is refused, she's told why and stays at the ending" with scenarios {
   })
 }
 
-// The words of each valley's line in the list.
-fn listed(screen: Str) -> List<Text> {
-  screen.lines()
-    .filter(line => line.contains(" Valley "))
-    .map(line => line.words().list().join(" "))
-}
-
-test "with nothing kept, a random valley starts with the help" with scenarios {
-  in_empty_folder(() => {
-    quit(launch("9", "", "The trick."))
-    for name in ["notes", "valley-07.kept", "valley--1.kept", "7"] {
-      write_file("games/{name}", "")
-    }
-
-    _ = launch("", "", "The trick.")
-  })
-}
-
-test "the list has the last played first, and Enter resumes it" with scenarios {
-  in_empty_folder(() => {
-    seven = launch("7", "\r{idle_game}", "That's your best")
-    seven.type_text("q")
-    wait(1s)
-    four = launch("4", "\rll", "98 days")
-    depart(four, :ctrl_c)
-    wait(1s)
-    quit(launch("9", "", "The trick."))
-
-    chooser = launch("", "", "Your valleys")
-    expect listed(screen_of(chooser))
-      == ["> Valley 4 summer 1, 98 days, 30 coins", "Valley 7 no game best 30 coins"]
-    expect type_until(chooser, "\r", resumed).contains("98 days")
-    quit(chooser)
-
-    chooser_again = launch("", "j\r", "The trick.")
-    _ = type_until(chooser_again, "\rj", "99 days")
-    quit(chooser_again)
-    expect listed(screen_of(launch("", "", "Your valleys")))[0]
-      == "> Valley 7 summer 1, 99 days, 30 coins best 30 coins"
-  })
-}
-
-// The list's lines, as a new copy shows them.
-fn the_list() -> List<Text> {
-  chooser = launch("", "", "Your valleys")
-  lines = listed(screen_of(chooser))
-  kill(chooser)
-  lines
-}
-
-fn order_of_list() -> List<Int> {
-  the_list().filter_map(line => (try line.trim_prefix("> ").words().get(1)).to_int())
-}
-
-test "a valley that she left during a flood keeps its place until she plays it" with scenarios {
-  in_empty_folder(() => {
-    flooded = launch("7", "\rwy", "USUAL FLOOD")
-    depart(flooded, :ctrl_c)
-    expect flooded.wait_for_exit(1s) == 130
-    quit(launch("8", "\rj", "99 days"))
-    expect order_of_list() == [8, 7]
-
-    quit(launch("7", "", "A usual flood."))
-    expect order_of_list() == [8, 7]
-
-    back = launch("7", "", resumed)
-    _ = type_until(back, "j", "99 days")
-    quit(back)
-    expect order_of_list() == [7, 8]
-  })
-}
-
-// How far she gets in valley 7, from after the help, and what the screen then shows.
-table Stage | keys: Str | shown: Str {
-  walking   | "jjl"     | "97 days"
-  undone    | "juu"     | "nothing to undo"
-  flooding  | "jwy"     | "USUAL FLOOD"
-  wintered  | "wy\r"    | "Summer 2/10"
-  retired   | idle_game | "That's your best"
-}
-
-fn launch_to(stage: Stage) -> HostProcess { launch("7", "\r{stage.keys}", stage.shown) }
-
-// What she can do without making a move. Each starts and ends with her walking.
-table Look       | keys: Str {
-  forecast       | "f"
-  sketch         | "xjdlpx"
-  help           | "?\r"
-  goods          | "\rj\r"
-  camp_box       | "wn"
-  quit_box       | "qn"
-  start_over_box | "qrn"
-  refused_move   | "\rs\r"
-}
-
-test "a visit in which she only looks never changes the order of the list" with scenarios {
-  in_empty_folder(() => {
-    leave(launch_to(each(Stage.all)), :ctrl_c)
-    quit(launch("8", "\rj", "99 days"))
-    for departure in Departure.all {
-      visit = launch("7", "\x1b", "u undo")
-      for look in Look.all { type_blindly(visit, look.keys) }
-      leave(visit, departure)
-      expect order_of_list() == [8, 7]
-    }
-  })
-}
-
-test "a visit in which she only looks keeps the order, even if it had no lock at first"
-    with scenarios {
-  in_empty_folder(() => {
-    quit(launch("7", "\rj", "99 days"))
-    quit(launch("8", "\rj", "99 days"))
-    scenarios.main_host().edit_disk((edit disk) => { disk.denied = ["games/valley-7.lock"] })
-    visit = launch("7", "", unsaved)
-    scenarios.main_host().edit_disk((edit disk) => { disk.denied = [] })
-    _ = type_until(visit, "q", "This game is kept")
-    leave(visit, :ctrl_c)
-    expect order_of_list() == [8, 7]
-  })
-}
-
-test "from the list, n starts a new valley and q quits" with scenarios {
-  in_empty_folder(() => {
-    quit(launch("4", "\rll", "98 days"))
-    quit(launch("", "n\rl", "99 days"))
-    chooser = launch("", "", "Your valleys")
-    expect listed(screen_of(chooser)).size == 2
-    chooser.type_text("q")
-    expect chooser.wait_for_exit(1s) == 0
-  })
-}
-
 test "the list marks a damaged valley, and a refusal leaves her in the list" with scenarios {
   in_empty_folder(() => {
     four = launch("4", "\rll", "98 days")
@@ -303,8 +152,6 @@ test "the list marks a damaged valley, and a refusal leaves her in the list" wit
     expect type_until(chooser, "\r", resumed).contains("98 days") and kept_bytes(7) == damaged
   })
 }
-
-const unsaved = "This game isn't being saved"
 
 test "with no folder to use, play goes on and she's told, until there is one" with scenarios {
   in_empty_folder(() => {
@@ -555,12 +402,6 @@ test "a kill costs less than a second's moves, even if she never pauses" with sc
   })
 }
 
-// Types the keys, and gives a copy that may have crashed time to act on them.
-fn type_blindly(program: HostProcess, keys: Str) {
-  if program.exit_code() is none { program.type_text(keys) }
-  _ = program.wait_for_exit(1s)
-}
-
 test "whatever fails, a spring that she has seen stands unless she was told" with scenarios {
   in_empty_folder(() => {
     first = launch("7", "\rjw", "Camp here")
@@ -639,21 +480,5 @@ test "another valley's file is refused, and the list says why until she moves" w
     expect screen_of(chooser).contains(refusal)
     expect not type_until(chooser, "j", "> Valley 7").contains(refusal)
     expect run_command("8").exit_code == 1 and kept_bytes(8) == sevens
-  })
-}
-
-test "on a terminal that's too small for the list, only Ctrl-C does anything" with scenarios {
-  in_empty_folder(() => {
-    quit(launch("7", "\rj", "99 days"))
-    chooser = scenarios.start_command("", has_terminal: true)
-    chooser.resize(79, 24)
-    _ = type_until(chooser, "", "This game needs a terminal of 80 by 24.")
-    type_blindly(chooser, "\rnq")
-    chooser.resize(80, 24)
-    _ = type_until(chooser, "", "Your valleys")
-    chooser.resize(79, 24)
-    _ = type_until(chooser, "", "This game needs a terminal of 80 by 24.")
-    depart(chooser, :ctrl_c)
-    expect chooser.wait_for_exit(1s) == 130
   })
 }
