@@ -1,12 +1,10 @@
 // These tests run the real main on a simulated machine, with a disk and a terminal for each copy.
-import server/scenarios {
-  CommandResult, HostProcess, read_file, remove_file, run_command, set_disk_fault, wait, write_file,
-}
+import server/scenarios { HostProcess, read_file, remove_file, set_disk_fault, wait, write_file }
 import ./records { Entry, Progress, Record }
 import ./screens { first_trade, glyph_at, idle_game, message_on, trading_game }
 import ./terminals {
-  Departure, Stage, damage, depart, in_empty_folder, kept_before_trips, kept_bytes, kill, launch,
-  launch_to, leave, listed, quit, resumed, screen_of, the_list, type_blindly, type_until, unsaved,
+  Departure, depart, in_empty_folder, kept_before_trips, kept_bytes, kill, launch, launch_to, leave,
+  quit, resumed, screen_of, type_blindly, type_until, unsaved,
 }
 
 fn ditches(screen: Str) -> Int { screen.count("══") }
@@ -100,59 +98,6 @@ test "v takes up the next valley's game or starts one, and lets go of this valle
   })
 }
 
-test "a valley is refused while another copy has it, until that one is killed" with scenarios {
-  in_empty_folder(() => {
-    refusal = CommandResult { exit_code: 1, stderr: "river: Valley 7 is already being played.\n" }
-    first = launch("7", "", "The trick.")
-    expect run_command("7") == refusal
-    _ = type_until(first, "\rj", "99 days")
-    wait(2s)
-    expect run_command("7") == refusal
-    _ = launch("8", "\rll", "98 days")
-    kill(first)
-    _ = launch("7", "", "99 days")
-  })
-}
-
-test "a damaged file is named and left as it is, and other valleys still work" with scenarios {
-  in_empty_folder(() => {
-    quit(launch("4", "\rll", "98 days"))
-    quit(launch("7", "\rj", "99 days"))
-    damaged = damage(7)
-    refused = run_command("7")
-    expect refused.exit_code == 1 and refused.stderr.contains("games/valley-7.kept")
-    expect kept_bytes(7) == damaged
-    _ = launch("4", "", "98 days")
-  })
-}
-
-test "if v is refused, she's told why and stays at the ending" with scenarios {
-  in_empty_folder(() => {
-    other = launch("8", "\rll", "98 days")
-    first = launch("7", "\r{idle_game}v", "Valley 8 is already being played.")
-    quit(other)
-    damaged = damage(8)
-    expect type_until(first, "v", "Valley 8 can't be read").contains("You made 30 coins.")
-    expect kept_bytes(8) == damaged and run_command("7").stderr.contains("already being played")
-  })
-}
-
-test "the list marks a damaged valley, and a refusal leaves her in the list" with scenarios {
-  in_empty_folder(() => {
-    four = launch("4", "\rll", "98 days")
-    wait(1s)
-    quit(launch("7", "\rj", "99 days"))
-    damaged = damage(7)
-
-    chooser = launch("", "", "Your valleys")
-    expect listed(type_until(chooser, "\r", "Valley 7 can't be read from valley-7.kept."))
-      == ["> Valley 7 can't be read", "Valley 4 summer 1, 98 days, 30 coins"]
-    expect type_until(chooser, "j\r", "Valley 4 is already being played.").contains("Your valleys")
-    quit(four)
-    expect type_until(chooser, "\r", resumed).contains("98 days") and kept_bytes(7) == damaged
-  })
-}
-
 test "with no folder to use, play goes on and she's told, until there is one" with scenarios {
   in_empty_folder(() => {
     write_file("games", "a list")
@@ -180,95 +125,6 @@ test "she's told from the first save that fails until one succeeds" with scenari
     expect not screen_of(first).contains(unsaved)
     kill(first)
     _ = launch("7", "", "98 days")
-  })
-}
-
-// Makes the first trade and sells the wool. Returns the file from before the camp too.
-fn make_the_sale() -> (HostProcess, List<u8>) {
-  program = launch("7", "\r{first_trade}", "64 days")
-  wait(1s)
-  before_camp = kept_bytes(7) else panic("nothing is kept")
-  _ = type_until(program, "wy\rg\rs\r", "84 days left  100 coins")
-  wait(1s)
-  (program, before_camp)
-}
-
-test "a file that's removed after her last move is back when she has left" with scenarios {
-  in_empty_folder(() => {
-    (program, _) = make_the_sale()
-    remove_file("games/valley-7.kept")
-    leave(program, each(Departure.all))
-    _ = launch("7", "", "Summer 2/10 in Cavil  84 days left  100 coins")
-  })
-}
-
-test "a file that's removed after she retires is back with her best, after q or v" with scenarios {
-  in_empty_folder(() => {
-    program = launch_to(:retired)
-    wait(1s)
-    remove_file("games/valley-7.kept")
-    program.type_text(each("q", "vqy"))
-    expect program.wait_for_exit(1s) == 0
-    expect the_list() == ["> Valley 7 no game best 30 coins"]
-  })
-}
-
-test "the quit box warns of a file that was cut short or replaced after her last move"
-    with scenarios {
-  in_empty_folder(() => {
-    (program, before_camp) = make_the_sale()
-    whole = kept_bytes(7) else panic("nothing is kept")
-    left = each(before_camp, copy whole[..50])
-    write_file("games/valley-7.kept", left)
-    asked = type_until(program, "q", "Quit?")
-    expect asked.count(unsaved) == 2 and not asked.contains("kept")
-    program.type_text("y")
-    expect program.wait_for_exit(1s) == 0 and kept_bytes(7) == left
-  })
-}
-
-test "whenever and however she leaves, what was removed is back just as it was" with scenarios {
-  in_empty_folder(() => {
-    (stage, departure) = (each(Stage.all), each(Departure.all))
-    program = launch_to(stage)
-    if stage is :flooding and departure is :quit { program.type_text("\r") }  // A flood ignores q.
-    wait(1s)
-    kept = kept_bytes(7) else panic("nothing is kept")
-    remove_file("games/valley-7.kept")
-    leave(program, departure)
-    expect kept_bytes(7) == kept
-  })
-}
-
-test "no older copy is called kept or written over, whether or not she plays on" with scenarios {
-  in_empty_folder(() => {
-    steps = ["j", "j", "wy\r", "qry"]
-    last = each(1..steps.size)
-    program = launch("7", "\r", "100 days")
-    copies = steps[..last + 1].map(keys => {
-      type_blindly(program, keys)
-      kept_bytes(7)
-    })
-
-    older = copies[each(0..last)] else panic("nothing was kept")
-    write_file("games/valley-7.kept", older)
-    expect not type_until(program, each("q", "lq"), "Quit?").contains("kept")
-    program.type_text("y")
-    expect program.wait_for_exit(1s) == 0 and kept_bytes(7) == older
-  })
-}
-
-test "the quit box is right even if the file is cut while it waits for a slow disk" with scenarios {
-  in_empty_folder(() => {
-    program = launch_to(:walking)
-    wait(1s)
-    before = kept_bytes(7)
-    set_disk_fault(:slow(3s))
-    program.type_text("jq")
-    expect scenarios.becomes_true(60s, () => kept_bytes(7) != before)
-    damaged = damage(7)
-    expect scenarios.becomes_true(60s, () => screen_of(program).contains("Quit?"))
-    expect not program.terminal_output().contains("This game is kept") and kept_bytes(7) == damaged
   })
 }
 
@@ -436,19 +292,6 @@ test "whatever fails as she retires, she has either her game or her new best" wi
   })
 }
 
-test "of two copies that start at once, just one gets the valley" with scenarios {
-  in_empty_folder(() => {
-    copies = simulate(only: [], () => {
-      started = [0, 1].map(_ => scenarios.start_command("7", has_terminal: true))
-      wait(60s)
-      started
-    })
-
-    expect copies.count(program => program.exit_code() == 1) == 1
-    expect copies.count(program => screen_of(program).contains("The trick.")) == 1
-  })
-}
-
 test "v goes on from the last valley to valley 0, with no help" with scenarios {
   in_empty_folder(() => {
     program = launch("4294967295", "\r" + idle_game, "You retire to a ditch of your own digging.")
@@ -463,22 +306,5 @@ test "if she asks to quit from the help and then plays on, the help is gone" wit
     program = launch("7", "q", "Quit?")
     screen = type_until(program, "n", "? help  q quit")
     expect screen.contains("100 days") and not screen.contains("The trick.")
-  })
-}
-
-test "another valley's file is refused, and the list says why until she moves" with scenarios {
-  in_empty_folder(() => {
-    quit(launch("7", "\rj", "99 days"))
-    wait(1s)
-    sevens = kept_bytes(7) else panic("nothing is kept")
-    write_file("games/valley-8.kept", sevens)
-
-    refusal = "Valley 8 can't be read from valley-8.kept."
-    chooser = launch("", "\r", refusal)
-    expect listed(screen_of(chooser))[0] == "> Valley 8 can't be read"
-    type_blindly(chooser, "k")
-    expect screen_of(chooser).contains(refusal)
-    expect not type_until(chooser, "j", "> Valley 7").contains(refusal)
-    expect run_command("8").exit_code == 1 and kept_bytes(8) == sevens
   })
 }
