@@ -3,6 +3,7 @@ import ./erosion { Flood }
 import ./game { Game, Refusal }
 import ./goods { Good, good_count }
 import ./grid { Cell, Column, Direction }
+import ./history { History }
 import ./moves { Move, Way }
 import ./records { Entry, Progress, Record }
 import ./story
@@ -25,14 +26,7 @@ pub type Mode =
   | starting_over
 
 pub data App {
-  game: Game,
-  // The game before each of this summer's moves. A spring can't be undone, or the player would know
-  // the height of its flood.
-  earlier: List<Game> = [],
-  // The move that she made in each of those games.
-  moves: List<Move> = [],
-  // Whether she has made a move in this game, even one that she has since undone.
-  has_begun: Bool = false,
+  history: History,
   // The most that she has retired with in this valley.
   best: Size? = none,
   mode: Mode = :walking,
@@ -46,79 +40,60 @@ pub data App {
   next_valley: u32? = none,
 }
 
-// Whether each of her moves leads from the game before it to the next, and the last to this game.
-pub spec fn App.is_accounted_for(self) -> Bool {
-  @moves.size == @earlier.size
-    and (@has_begun or @moves.is_empty())
-    and every i in 0..@moves.size { leads(@earlier[i], @moves[i], @game_after(i + 1)) }
-}
+pub fn App.new(seed: u32) -> App { App { history: History.new(Game.new(seed)) } }
 
-spec fn leads(before: Game, move: Move, after: Game) -> Bool {
-  move.made_in(before) returns next and identical(next, after)
-}
-
-// The game after the first `count` of this summer's moves.
-spec fn App.game_after(self, count: Int) -> Game {
-  if 0 <= count < @earlier.size { @earlier[count] } else { @game }
-}
-
-pub fn App.new(seed: u32) -> App { App { game: Game.new(seed) } }
+pub fn App.game(self) -> read Game { @history.game }
 
 // What to keep of this valley if she leaves it now.
 pub fn App.record(self) -> Record {
-  claim result.seed == @game.seed and result.best == @best
+  claim result.seed == @game().seed and result.best == @best
   claim (result.progress is not none)
-    == (@mode is :flooding(_) or (@has_begun and @mode is not :retired(_)))
+    == (@mode is :flooding(_) or (@history.has_begun and @mode is not :retired(_)))
 
   // Once a flood shows, all that's kept is the summer after it, with no move to undo.
   claim if @mode is :flooding(_) {
     result.progress is some(kept)
       and kept.moves.is_empty()
-      and kept.summer_start.summer == @game.summer + 1
-      and game.has_wintered(@game, @game.valley.spring(@game.coming_flood()), kept.summer_start)
+      and kept.summer_start.summer == @game().summer + 1
+      and game.has_wintered(
+        @game(),
+        @game().valley.spring(@game().coming_flood()),
+        kept.summer_start,
+      )
   }
 
   progress: Progress? = if @mode is :flooding(_) {
     // She has seen the height of the flood, so it's too late to come back to this summer.
-    (next, news) = after_winter(@game)
+    (next, news) = after_winter(@game())
     Progress { summer_start: next, news }
-  } else if @has_begun and @mode is not :retired(_) {
-    Progress { summer_start: @earlier.first() else @game, moves: @moves }
-  } else {
+  } else if @mode is :retired(_) {
     none
+  } else {
+    @history.progress()
   }
 
-  Record { seed: @game.seed, progress, best: @best }
+  Record { seed: @game().seed, progress, best: @best }
 }
 
 // Takes up the record's game, or starts a new one if it has none. Fails with a Refusal if the
 // record has a move that she couldn't have made.
 pub fn App.resume(record: Record) -> App {
   claim if succeeds {
-    result.is_accounted_for()
-      and result.has_begun == (record.progress is not none)
+    result.history.has_begun == (record.progress is not none)
       and result.best == record.best
       and result.mode is :walking
       and result.forecast is none
   }
 
   claim if succeeds and record.progress is some(kept) {
-    result.moves == kept.moves and identical(result.game_after(0), kept.summer_start)
+    result.history.moves == kept.moves
+      and identical(result.history.game_after(0), kept.summer_start)
   }
 
-  progress = record.progress else return App { game: Game.new(record.seed), best: record.best }
-
-  var earlier = List<Game>(), current = copy progress.summer_start
-  for move in progress.moves {
-    next = move.made_in(current)
-    earlier.push(replace(edit current, next))
-  }
-
+  progress = record.progress
+    else return App { history: History.new(Game.new(record.seed)), best: record.best }
   App {
-    game: current,
-    earlier,
-    moves: progress.moves,
-    has_begun: true,
+    history: History.of(progress),
     best: record.best,
     message: progress.news else story.resumed,
   }
@@ -126,25 +101,19 @@ pub fn App.resume(record: Record) -> App {
 
 // If she comes back to a summer, its game and all that she could undo are as she left them.
 pub proof fn she_finds_it_as_she_left_it(left: App) {
-  require left.is_accounted_for(), left.has_begun, left.mode is not :flooding(_) | :retired(_)
+  require left.history.has_begun, left.mode is not :flooding(_) | :retired(_)
   claim if App.resume(left.record()) returns back {
-    identical(back.game, left.game) and identical(back.earlier, left.earlier)
+    identical(back.game(), left.game()) and identical(back.history.earlier, left.history.earlier)
   }
 
-  if App.resume(left.record()) returns back { same_moves_same_games(left, back, left.moves.size) }
-}
-
-proof fn same_moves_same_games(a: App, b: App, count: Size) {
-  require a.is_accounted_for(), b.is_accounted_for(), a.moves == b.moves, count <= a.moves.size
-  require identical(a.game_after(0), b.game_after(0))
-  claim every i in 0..=count { identical(a.game_after(i), b.game_after(i)) }
-
-  if count > 0 { same_moves_same_games(a, b, count - 1) }
+  if App.resume(left.record()) returns back {
+    history.same_moves_same_games(left.history, back.history, left.history.moves.size)
+  }
 }
 
 // Coming back to a valley doesn't count as playing there.
 pub proof fn coming_back_keeps_its_place(kept: Entry, now: Moment) {
-  claim if App.resume(kept.record) returns back and back.game.seed == kept.record.seed {
+  claim if App.resume(kept.record) returns back and back.game().seed == kept.record.seed {
     kept.updated(back.record(), now).played == kept.played
   }
 }
@@ -155,15 +124,15 @@ pub fn App.switch_to(edit self, mode: Mode) {
 }
 
 pub fn App.shown_valley(self) -> read Valley {
-  if @mode is :surveying(survey) { survey.sketch } else { @game.valley }
+  if @mode is :surveying(survey) { survey.sketch } else { @game().valley }
 }
 
 pub fn App.inspected_cell(self) -> Cell {
-  if @mode is :surveying(survey) { survey.cursor } else { @game.at }
+  if @mode is :surveying(survey) { survey.cursor } else { @game().at }
 }
 
 pub fn App.start_survey(edit self) {
-  @mode = :surveying(Survey { cursor: @game.at, sketch: @game.valley })
+  @mode = :surveying(Survey { cursor: @game().at, sketch: @game().valley })
   @message = story.surveying
 }
 
@@ -182,50 +151,39 @@ pub fn Survey.toggle(edit self, cover: Cover, real: Valley) {
 
 // Makes a move that can be undone, and returns true. If it's refused, this says why.
 fn App.attempt(edit self, move: Move) -> Bool {
-  claim result or identical(@game, old @game)
-  claim @earlier == if result { old @earlier + [old @game] } else { old @earlier }
-  claim if (old self).is_accounted_for() { @is_accounted_for() }
+  claim result or identical(@game(), old @game())
+  claim @history.earlier
+    == if result { old @history.earlier + [old @game()] } else { old @history.earlier }
   claim @best == old @best
 
-  next = move.made_in(@game) catch refusal {
+  @history.make(move) catch refusal {
     @message = refusal.message
     return false
   }
 
-  @earlier.push(replace(edit @game, next))
-  @moves.push(move)
-  @has_begun = true
   @message.clear()
   true
 }
 
 pub fn App.undo(edit self) {
-  claim if (old @earlier).is_empty() {
-    identical(@game, old @game) and @earlier.is_empty()
+  claim if (old @history.earlier).is_empty() {
+    identical(@game(), old @game()) and @history.earlier.is_empty()
   } else {
-    @earlier + [@game] == old @earlier
+    @history.earlier + [@game()] == old @history.earlier
   }
 
-  claim if (old self).is_accounted_for() { @is_accounted_for() }
   claim @best == old @best
 
-  previous = @earlier.pop() else {
-    @message = story.nothing_to_undo
-    return
-  }
-
-  @game = previous
-  _ = @moves.pop()
-  @message.clear()
+  if @history.undo() { @message.clear() } else { @message = story.nothing_to_undo }
 }
 
 pub fn App.walk(edit self, direction: Direction) {
-  (side, duty) = (@game.side, @game.market.duty_on(@game.pack))
+  (side, duty) = (@game().side, @game().market.duty_on(@game().pack))
   if not @attempt(:walk(direction)) { return }
 
-  if @game.side != side {
-    @message = story.crossing(@game.side, duty)
-  } else if @game.is_wading() and duty > 0 {
+  if @game().side != side {
+    @message = story.crossing(@game().side, duty)
+  } else if @game().is_wading() and duty > 0 {
     @message = story.duty_ahead(side.other(), duty)
   }
 }
@@ -233,25 +191,25 @@ pub fn App.walk(edit self, direction: Direction) {
 pub fn App.go_to_town(edit self) {
   // Either she's in her own side's town after one move, and is told the days that it cost, or
   // nothing changes but the message.
-  claim if @game.at != old @game.at {
-    @game.at == game.town(old @game.side)
-      and @earlier == old @earlier + [old @game]
-      and @message == story.arrival(old @game.side, old @game.days - @game.days)
+  claim if @game().at != old @game().at {
+    @game().at == game.town(old @game().side)
+      and @history.earlier == old @history.earlier + [old @game()]
+      and @message == story.arrival(old @game().side, old @game().days - @game().days)
   } else {
     identical(self, App { ..old self, message: @message })
   }
 
   // She's only left outside town if it's too far, and then she's told how far.
-  claim if not @game.is_in_town() {
-    needed = @game.days_to_town()
-    needed > @game.days and @message == story.too_far(needed, @game.days)
+  claim if not @game().is_in_town() {
+    needed = @game().days_to_town()
+    needed > @game().days and @message == story.too_far(needed, @game().days)
   }
 
-  days = @game.days_to_town()
+  days = @game().days_to_town()
   if @attempt(:go_to_town) {
-    @message = story.arrival(@game.side, days)
-  } else if days > @game.days {
-    @message = story.too_far(days, @game.days)
+    @message = story.arrival(@game().side, days)
+  } else if days > @game().days {
+    @message = story.too_far(days, @game().days)
   }
 }
 
@@ -262,10 +220,12 @@ pub fn App.next_forecast(edit self) {
 pub fn App.dig(edit self) {
   if not @attempt(:dig) { return }
 
-  @message = if @game.is_last_summer() {
+  @message = if @game().is_last_summer() {
     story.dug_too_late
   } else {
-    story.dug(Flood.all.filter(flood => @game.valley.spring(flood).after.river.covers(@game.at)))
+    story.dug(
+      Flood.all.filter(flood => @game().valley.spring(flood).after.river.covers(@game().at))
+    )
   }
 }
 
@@ -274,14 +234,14 @@ pub fn App.plant(edit self) {
 }
 
 pub fn App.end_summer(edit self) {
-  @switch_to(if @game.is_last_summer() { :retiring } else { :making_camp })
+  @switch_to(if @game().is_last_summer() { :retiring } else { :making_camp })
 }
 
 pub fn App.start_flood(edit self) {
-  claim identical(@game, old @game) and @forecast == some(@game.coming_flood())
+  claim identical(@game(), old @game()) and @forecast == some(@game().coming_flood())
 
   @mode = :flooding(0)
-  @forecast = @game.coming_flood()
+  @forecast = @game().coming_flood()
   @message = story.thaw
 }
 
@@ -290,13 +250,12 @@ pub fn App.spread_flood(edit self, front: Column) {
 }
 
 pub fn App.finish_flood(edit self) {
-  claim game.has_wintered(old @game, old @game.valley.spring(@game.coming_flood()), @game)
-  claim @is_accounted_for() and @best == old @best
+  claim game.has_wintered(old @game(), old @game().valley.spring(@game().coming_flood()), @game())
+  claim @best == old @best
 
-  (@game, @message) = after_winter(@game)
-  @earlier.clear()
-  @moves.clear()
-  @has_begun = true
+  (next, news) = after_winter(@game())
+  @history.begin_summer(next)
+  @message = news
   @mode = :walking
   @forecast = none
 }
@@ -310,30 +269,30 @@ fn after_winter(before: Game) -> (Game, Text) {
 }
 
 pub fn App.retire(edit self) {
-  claim @best == max(old @best else 0, @game.purse) and identical(@game, old @game)
+  claim @best == max(old @best else 0, @game().purse) and identical(@game(), old @game())
   claim @mode == :retired(@best != old @best)
 
-  is_best = if @best is some(best) { @game.purse > best } else { true }
-  if is_best { @best = @game.purse }
+  is_best = if @best is some(best) { @game().purse > best } else { true }
+  if is_best { @best = @game().purse }
   @switch_to(:retired(is_best))
 }
 
 pub fn App.start_over(edit self) {
-  claim @best == old @best and @game.seed == old @game.seed and not @has_begun
+  claim @best == old @best and @game().seed == old @game().seed and not @history.has_begun
 
-  self = App { game: Game.new(@game.seed), best: @best }
+  self = App { history: History.new(Game.new(@game().seed)), best: @best }
 }
 
 pub fn App.handle_goods(edit self) {
-  if @game.is_wading() {
+  if @game().is_wading() {
     @message = Refusal.in_the_river.message
     return
   }
 
   // Start at the good that she most likely came to move.
-  (pack, stored) = (@game.pack, @game.stored_at(@game.at))
+  (pack, stored) = (@game().pack, @game().stored_at(@game().at))
   likeliest = Good.all.first_where(good => pack.count(good) + stored.count(good) > 0)
-    else Good.all.first_where(good => good.maker == @game.side)
+    else Good.all.first_where(good => good.maker == @game().side)
     else panic("each kingdom makes something")
   @switch_to(:handling(likeliest))
 }

@@ -4,10 +4,11 @@ import ./screens { first_trade, idle_game, press }
 test "this summer's moves are noted, apart from those that were refused or undone" {
   var app = App.new(7)
   _ = press(edit app, "\rtt\rkjpdjdu")
-  expect app.moves == [:move_crates(:wool, :into_pack, 10), :walk(:south), :plant, :walk(:south)]
+  expect app.history.moves
+    == [:move_crates(:wool, :into_pack, 10), :walk(:south), :plant, :walk(:south)]
 
   _ = press(edit app, "wy\r")
-  expect app.moves.is_empty()
+  expect app.history.moves.is_empty()
 }
 
 fn record_after(keys: Str) -> Record {
@@ -28,12 +29,12 @@ test "looking, a refused move and an open box don't begin a game" {
 test "retiring or starting over ends the game under way" {
   expect record_after("jqry") == Record { seed: 7 }
   expect record_after(idle_game + each("", "r", "rjqry")) == Record { seed: 7, best: 30 }
-  expect App.resume(Record { seed: 7, best: 30 }) == App { game: Game.new(7), best: 30 }
+  expect App.resume(Record { seed: 7, best: 30 }) == App { ..App.new(7), best: 30 }
 }
 
 test "she comes back walking, whatever was open" {
   back = App.resume(record_after("jd" + each("f", "xjd", "\r", "w", "q", "qr", "?")))
-  expect back.mode == :walking and back.forecast is none and back.game.days == 92
+  expect back.mode == :walking and back.forecast is none and back.game().days == 92
   expect back.message == "You take up where you left off."
 }
 
@@ -41,7 +42,7 @@ test "only if she leaves during the flood does she come back to the spring's new
   during = App.resume(record_after(first_trade + "wy"))
   after = App.resume(record_after(first_trade + "wy\r"))
   expect during.message == "A usual flood. Duty free: 10 wool changed country!"
-  expect during.game.summer == 2 and during.earlier.is_empty()
+  expect during.game().summer == 2 and during.history.earlier.is_empty()
   expect after == App { ..during, message: "You take up where you left off." }
 }
 
@@ -65,12 +66,12 @@ test "leaving after every move makes no difference to a whole game" {
     _ = press(edit left, keys)
     left = App.resume(left.record())
     if stayed.best is none {
-      expect left.game == stayed.game and left.earlier == stayed.earlier
+      expect left.game() == stayed.game() and left.history.earlier == stayed.history.earlier
     }
 
     // After a step out of the river, the Enter that was meant to close a box opens one.
     stayed.switch_to(:walking)
   }
 
-  expect left.best == stayed.game.purse
+  expect left.best == stayed.game().purse
 }

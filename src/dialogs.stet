@@ -2,16 +2,21 @@
 part of view
 
 fn goods_dialog(edit app: App, good: Good) {
-  title = if app.game.is_in_town() { "{app.game.side.title} market" } else { "Store goods here" }
+  title = if app.game().is_in_town() {
+    "{app.game().side.title} market"
+  } else {
+    "Store goods here"
+  }
+
   ui.dialog("goods", title, width: :fixed(42), gap: 1, () => {
-    if app.game.is_in_town() {
-      ui.column(() => ledger.show_stall(app.game, good))
+    if app.game().is_in_town() {
+      ui.column(() => ledger.show_stall(app.game(), good))
       ui.text(
         "→ buy one    t buy all    ↑↓ choose\n← sell one   s sell all   Enter done",
         style: hint,
       )
     } else {
-      ui.column(() => ledger.show_store(app.game, good))
+      ui.column(() => ledger.show_store(app.game(), good))
       ui.text(
         "→ take one   t take all   ↑↓ choose\n← store one  s store all  Enter done",
         style: hint,
@@ -33,7 +38,7 @@ fn camp_dialog(edit app: App) {
     ui.column(() => {
       ui.label("Your crates, if the flood is")
       for flood in Flood.all {
-        outcome = app.game.outcome(app.game.valley.spring(flood))
+        outcome = app.game().outcome(app.game().valley.spring(flood))
         is_bad = outcome.must_swim or not outcome.lost.is_empty()
 
         // A label would cut off the warning at the end of a long line.
@@ -55,7 +60,7 @@ fn is_declined() -> Bool { ui.is_pressed(:char('n')) or ui.is_pressed(:escape) }
 fn retire_dialog(edit app: App) {
   ui.dialog("retire", "Retire now?", gap: 1, () => {
     ui.text(
-      "You have {story.coins(app.game.purse)}. Goods that you haven't sold count for nothing."
+      "You have {story.coins(app.game().purse)}. Goods that you haven't sold count for nothing."
     )
     ui.label("y retire   n not yet", style: hint)
 
@@ -65,9 +70,9 @@ fn retire_dialog(edit app: App) {
 }
 
 fn ending_dialog(edit app: App, is_best: Bool) {
-  ui.dialog("ending", "{game.last_summer} summers in valley {app.game.seed}", gap: 1, () => {
-    ui.label("You made {story.coins(app.game.purse)}.", style: Style { bold: true })
-    ui.text(story.retirement(app.game.purse))
+  ui.dialog("ending", "{game.last_summer} summers in valley {app.game().seed}", gap: 1, () => {
+    ui.label("You made {story.coins(app.game().purse)}.", style: Style { bold: true })
+    ui.text(story.retirement(app.game().purse))
     if app.best is some(best) {
       ui.label(if is_best { story.new_best } else { story.best(best) })
     }
@@ -75,7 +80,7 @@ fn ending_dialog(edit app: App, is_best: Bool) {
     ui.label("r this valley again   v next valley   q quit", style: hint)
 
     if ui.is_pressed(:char('r')) { app.start_over() }
-    if ui.is_pressed(:char('v')) { app.next_valley = app.game.seed +% 1 }
+    if ui.is_pressed(:char('v')) { app.next_valley = app.game().seed +% 1 }
     if ui.is_pressed(:char('q')) { ui.quit() }
   })
 }
@@ -89,7 +94,7 @@ fn quit_dialog(edit app: App) {
         ui.label("This game is kept, from its first move.")
       }
 
-      ui.text("To come back to this valley, give the program its number, {app.game.seed}.")
+      ui.text("To come back to this valley, give the program its number, {app.game().seed}.")
     })
 
     ui.label("y quit   r start over   n keep playing", style: hint)

@@ -10,7 +10,7 @@ import ./grid { Cell, Direction }
 import ./landscape
 import ./map_view
 import ./river { Kingdom }
-import ./screens { frame_after, glyph_at, message_on, press, screen_after }
+import ./screens { app_with, frame_after, glyph_at, message_on, press, screen_after }
 import ./valley { Cover, Valley }
 
 fn kingdom(played: Game, cell: Cell) -> Kingdom? { played.valley.river.kingdom_at(cell) }
@@ -80,7 +80,7 @@ test "the map's marks come true, in every cell and for every flood" {
   var stores_seen = Set<(Text, Bool)>()
   for seed in 0..24 {
     before = game_at_stake(seed)
-    var app = App { game: before }
+    var app = app_with(before)
     plain = frame_after(edit app, "")
     for flood in Flood.all {
       frame = frame_after(edit app, "f")
@@ -139,7 +139,7 @@ test "each line of the camp box comes true, and the news tells what did" {
   var phrases_seen = Set<Text>()
   for seed in 0..24 {
     before = game_at_stake(seed)
-    var app = App { game: before }
+    var app = app_with(before)
     frame = frame_after(edit app, "w")
     for flood in Flood.all {
       after = wintered(before, flood)
@@ -165,12 +165,12 @@ test "each line of the camp box comes true, and the news tells what did" {
     }
 
     told = message_on(press(edit app, "y\r"))
-    expect app.game == wintered(before, before.coming_flood())
-    Stocktake { moved, lost, .. } = take_stock(before, app.game)
+    expect app.game() == wintered(before, before.coming_flood())
+    Stocktake { moved, lost, .. } = take_stock(before, app.game())
     expect told.starts_with("A {before.coming_flood().name} flood.")
     expect told.contains("Duty free: {moved.describe()} changed") == not moved.is_empty()
     expect told.contains("The water took {lost.describe()}.") == not lost.is_empty()
-    expect told.contains("You swam") == (app.game.at != before.at)
+    expect told.contains("You swam") == (app.game().at != before.at)
   }
 
   for words in ["border", "same side", "lost", "swim"] {
@@ -196,7 +196,7 @@ fn panel_figure(screen: Str, word: Str) -> Int? {
 
 fn screen_looking_at(played: Game, cell: Cell) -> Text {
   survey = Survey { cursor: cell, sketch: played.valley }
-  screen_after(App { game: played, mode: :surveying(survey) }, "")
+  screen_after(App { ..app_with(played), mode: :surveying(survey) }, "")
 }
 
 test "the panel's three fates come true, in every cell" {
@@ -256,7 +256,7 @@ test "the panel's figures and the help's rule say which banks go, and how worn t
 
 test "the bare banks that look crumbling are just those that a usual flood takes" {
   before = game_at_stake(each(0..6))
-  var app = App { game: before }
+  var app = app_with(before)
   (screen, spring) = (press(edit app, ""), before.valley.spring(:usual))
   for cell in grid.all_cells() {
     if cell == before.at or not before.stored_at(cell).is_empty() { continue }
@@ -310,9 +310,10 @@ test "the river takes a ditch in just the floods that she's told as she digs it"
   for seed in 0..8 {
     valley = Game.new(u32(seed)).valley
     for ditch in shortcuts(valley) {
-      var app = App { game: about_to_finish(valley, ditch) }
+      var app = app_with(about_to_finish(valley, ditch))
       told = message_on(press(edit app, "d"))
-      takers = Flood.all.filter(flood => kingdom(wintered(app.game, flood), app.game.at) is none)
+      takers =
+        Flood.all.filter(flood => kingdom(wintered(app.game(), flood), app.game().at) is none)
       expect told.starts_with("You dig") and told.ends_with(".")
       expect (told, floods_promised_by(told)) == (told, takers)
       counts_seen.add(takers.size)

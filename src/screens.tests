@@ -7,6 +7,7 @@ import ./fixtures { looped_valley, valley_with_a_worn_neck }
 import ./game { Game }
 import ./goods { Good }
 import ./grid
+import ./history { History }
 import ./lobby { Lobby }
 import ./map_view
 import ./market { Prices }
@@ -27,13 +28,13 @@ pub const idle_game: Text = camp_until(10) + "wy"
 // A whole game in valley 7 that makes 100 coins.
 pub const trading_game: Text = first_sale + "wy\r".repeat(8) + "wy"
 
+pub fn app_with(take start: Game) -> App { App { history: History.new(start) } }
+
 // The peddler starts at (10, 0), due north of the loop's neck.
-pub fn looped_app() -> App { App { game: Game.in_valley(looped_valley(:loam)) } }
+pub fn looped_app() -> App { app_with(Game.in_valley(looped_valley(:loam))) }
 
 // She starts there too, but a usual or a high flood would cut off the loop.
-pub fn worn_app() -> App {
-  App { game: Game.in_valley(valley_with_a_worn_neck(), seed: 1) }
-}
+pub fn worn_app() -> App { app_with(Game.in_valley(valley_with_a_worn_neck(), seed: 1)) }
 
 // A game or the list of valleys.
 pub trait Viewed { show_on(edit self, edit provider: ui.ViewProvider) }

@@ -28,7 +28,7 @@ fn open(seed: u32) -> App {
 // Like `open`, but a new game starts with the help.
 fn enter(seed: u32) -> App {
   var app = open(seed)
-  if not app.has_begun { app.switch_to(:reading_help) }
+  if not app.history.has_begun { app.switch_to(:reading_help) }
   app
 }
 

@@ -73,14 +73,14 @@ fn help_page(edit app: App) {
 
 fn main_screen(edit app: App) {
   ui.row(width: :fixed(min_columns), () => {
-    ui.label(status(app.game), style: Style { bold: true })
+    ui.label(status(app.game()), style: Style { bold: true })
     ui.spacer()
     if app.mode is :walking { ui.label("? help  q quit", style: hint) }
   })
 
   map_and_panels(app)
   legend(app.forecast)
-  ui.label(news(app.game), style: Style { italic: true })
+  ui.label(news(app.game()), style: Style { italic: true })
   ui.column(height: :fixed(2), () => ui.text(app.message, style: Style { bold: true }))
 
   match app.mode {
@@ -99,10 +99,10 @@ fn main_screen(edit app: App) {
 
 fn map_and_panels(app: App) {
   // The map and the panel forecast the valley that she'll winter in, or her sketch while she looks.
-  spec subject = if app.mode is :surveying(survey) { survey.sketch } else { app.game.valley }
+  spec subject = if app.mode is :surveying(survey) { survey.sketch } else { app.game().valley }
   claim before inspector.show_fates(shown, _) { identical(shown, subject) }
   claim before map_view.draw(_, current, shown, overlay, _) {
-    identical(current, app.game)
+    identical(current, app.game())
       and identical(shown, subject)
       and if app.forecast is some(flood) {
         overlay is some(drawn)
@@ -120,17 +120,17 @@ fn map_and_panels(app: App) {
       front = if app.mode is :flooding(column) { column } else { grid.width - 1 }
       overlay = app.forecast.map(flood => map_view.Overlay { spring: valley.spring(flood), front })
       cursor = if app.mode is :surveying(_) { cell } else { none }
-      map_view.draw(edit frame, app.game, valley, overlay, cursor)
+      map_view.draw(edit frame, app.game(), valley, overlay, cursor)
     })
 
     ui.column(width: :fill, () => {
       // No dialog reaches this line, and no message needs it.
       if app.is_unsaved { ui.label(story.unsaved, style: alarm) }
-      inspector.show(valley, cell, app.game.stored_at(cell))
+      inspector.show(valley, cell, app.game().stored_at(cell))
       ui.spacer()
       inspector.show_fates(valley, cell)
       ui.spacer()
-      ledger.show_prices(app.game)
+      ledger.show_prices(app.game())
     })
   })
 }
@@ -200,8 +200,8 @@ fn survey_keys(edit app: App) {
       if is_steered(direction) { survey.move_cursor(direction) }
     }
 
-    if ui.is_pressed(:char('d')) { survey.toggle(:ditch, app.game.valley) }
-    if ui.is_pressed(:char('p')) { survey.toggle(:willow(:sapling), app.game.valley) }
+    if ui.is_pressed(:char('d')) { survey.toggle(:ditch, app.history.game.valley) }
+    if ui.is_pressed(:char('p')) { survey.toggle(:willow(:sapling), app.history.game.valley) }
   }
 
   if ui.is_pressed(:char('f')) { app.next_forecast() }

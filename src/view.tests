@@ -2,12 +2,12 @@
 // Each view_*.tests file has one other subject.
 import ./fixtures { looped_valley }
 import ./screens {
-  camp_until, cheap, dear, glyph_at, idle_game, looped_app, press, prices_on, render, screen_after,
-  worn_app,
+  app_with, camp_until, cheap, dear, glyph_at, idle_game, looped_app, press, prices_on, render,
+  screen_after, worn_app,
 }
 
 test "the map shows the river, the soil and the banks that are crumbling" {
-  var app = App { game: Game.in_valley(looped_valley(:sand)) }
+  var app = app_with(Game.in_valley(looped_valley(:sand)))
   screen = press(edit app, "")
   expect screen.lines()[2].starts_with("· · ") and screen.lines()[7].starts_with("~~~~")
   expect screen.contains("░░")
@@ -79,13 +79,13 @@ test "a terminal that's too small says so, and no key plays" (columns: u8, rows:
   session.send_keys("j")
   screen = render(edit session, edit app)
   is_too_small = columns < 80 or rows < 24
-  expect app.game.days == if is_too_small { 100 } else { 99 }
+  expect app.game().days == if is_too_small { 100 } else { 99 }
   expect screen.contains("needs a") == is_too_small or columns < 20 or rows < 2
 }
 
 test "no run of keys breaks the screen" (choices: List<u8>, in_last_summer: Bool) {
   var app = worn_app(), session = ui.Session.new((80, 24))
-  while in_last_summer and not app.game.is_last_summer() { app.finish_flood() }
+  while in_last_summer and not app.game().is_last_summer() { app.finish_flood() }
 
   _ = render(edit session, edit app)
   for choice in choices.first_items(40) {

@@ -5,7 +5,9 @@ import ./game { Game }
 import ./goods { Good }
 import ./grid
 import ./market { Decree, Fuss, Prices }
-import ./screens { camp_until, cheap, dear, figure, looped_app, press, prices_on, screen_after }
+import ./screens {
+  app_with, camp_until, cheap, dear, figure, looped_app, press, prices_on, screen_after,
+}
 import ./story
 
 // The line below the status line, the map and the legend.
@@ -41,7 +43,7 @@ fn figure_after(sentence: Str, lead: Str) -> u8 {
 
 test "the whole of next summer's decree is on the screen" {
   expect screen_after(looped_app(), "")
-    .contains(story.proclamation(looped_app().game.coming_decree()))
+    .contains(story.proclamation(looped_app().game().coming_decree()))
   expect story.proclamation(Decree { fuss: each(Fuss.all), good: each(Good.all) }).size <= 80
 }
 
@@ -76,10 +78,10 @@ test prices_in {
 test "every summer's prices and duties are just what she was told the summer before" {
   var sentences = Set<Text>()
   for seed in 0..12 {
-    var app = App { game: Game.in_valley(looped_valley(:clay), u32(seed)) }
+    var app = app_with(Game.in_valley(looped_valley(:clay), u32(seed)))
     var screen = press(edit app, "")
     expect prices_on(screen) == [cheap, dear, cheap, dear]
-    while not app.game.is_last_summer() {
+    while not app.game().is_last_summer() {
       sentence = news_on(screen)
       screen = press(edit app, "wy\r")
       expect (sentence, prices_on(screen)) == (sentence, prices_promised_by(sentence))

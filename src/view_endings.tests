@@ -10,7 +10,7 @@ test "after ten summers she retires, and can start again" {
   expect press(edit app, "wy").contains("You made 30 coins")
 
   if each(true, false) {
-    expect press(edit app, "r").contains("Summer 1/10") and app.game.seed == 1
+    expect press(edit app, "r").contains("Summer 1/10") and app.game().seed == 1
   } else {
     _ = press(edit app, "v")
     expect app.next_valley == 2  // session.tests follows her there.

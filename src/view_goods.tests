@@ -2,7 +2,7 @@
 import ./app { App }
 import ./fixtures { walk_to }
 import ./grid { Cell }
-import ./screens { glyph_at, looped_app, press, screen_after, worn_app }
+import ./screens { app_with, glyph_at, looped_app, press, screen_after, worn_app }
 
 // The words on each line of the open dialog.
 fn dialog_rows(screen: Str) -> List<Text> {
@@ -13,11 +13,11 @@ fn dialog_rows(screen: Str) -> List<Text> {
 // Each cell that holds goods has its mark, unless it's under the cursor.
 fn check_stores_are_marked(app: App, screen: Str) {
   for cell in grid.all_cells() {
-    if app.game.stored_at(cell).is_empty() { continue }
+    if app.game().stored_at(cell).is_empty() { continue }
 
     mark = if app.mode is :surveying(survey) and survey.cursor == cell {
       "><"
-    } else if app.game.at == cell {
+    } else if app.game().at == cell {
       "@]"
     } else if app.forecast is some(flood) and app.shown_valley().spring(flood).washes(cell) {
       "!!"
@@ -105,14 +105,14 @@ test "the peddler and the cursor are drawn over a store and a town's name" {
 
 test "the map marks a store on any cell that can hold one" {
   set_time_limit(120s)
-  var start = worn_app().game
+  var start = copy worn_app().game()
   cell = Cell { x: each(0..grid.width), y: each(0..grid.height) }
   start.buy(:wool)
   walk_to(edit start, cell)
   if start.is_wading() { return }
 
   start.store(:wool)
-  var app = App { game: start }
+  var app = app_with(start)
   (away, back) = if cell.y == 0 { ("j", "k") } else { ("k", "j") }
 
   // She steps off it and reads each forecast. Then she looks at it, sketches a ditch there and

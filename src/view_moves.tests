@@ -55,16 +55,16 @@ test "whatever she types in a summer, a refusal costs nothing and undo takes it 
   // Trips keep her near town, so half of the runs have none.
   keys = "jjjjjhlk\r\rttsdpxfu" + each("", "g")
   for _ in 0..40 {
-    before = copy app.game
+    before = copy app.game()
     said = copy app.message
     key = rng.choice(keys.char_list()) else panic("there are keys")
     _ = press(edit app, "{key}")
     is_refused = app.message != said and game.Refusal.all.any(each => each.message == app.message)
-    if is_refused or app.mode is :surveying(_) { expect app.game == before }
+    if is_refused or app.mode is :surveying(_) { expect app.game() == before }
   }
 
   for _ in 0..40 { app.undo() }
-  expect app.game == worn_app().game
+  expect app.game() == worn_app().game()
 }
 
 test "a spring can't be undone" {

@@ -79,7 +79,7 @@ test "before she camps she sees what's at stake, and afterward what happened" {
     and asked.contains("high   9 over the border, 1 lost")
   expect press(edit app, "n").contains("Summer 1")
 
-  expect app.game.coming_flood() != :low
+  expect app.game().coming_flood() != :low
   told = press(edit app, "wy\r")
   expect told.contains("Summer 2") and told.contains("9 wool changed country")
   expect told.contains("took 1")

@@ -11,7 +11,7 @@ test "g takes her and her pack to market, and one u takes the whole trip back" {
   screen = press(edit app, "g")
   expect message_on(screen) == "You reach Quibble's market in 13 days."
   expect screen.contains("74 days left  0 coins  pack 10/10")
-  expect app.game.at == game.town(:quibble) and app.mode is :walking
+  expect app.game().at == game.town(:quibble) and app.mode is :walking
   expect press(edit app, "u") == neck
 }
 
@@ -25,7 +25,7 @@ test "once the river has moved her over the border, g goes to that side's town" 
 
 test "from midstream, g goes back to the side that she left" {
   var app = App.new(7)
-  expect press(edit app, "\rt\rjjjjj").contains("91 days left") and app.game.is_wading()
+  expect press(edit app, "\rt\rjjjjj").contains("91 days left") and app.game().is_wading()
 
   screen = press(edit app, "g")
   expect message_on(screen) == "You reach Quibble's market in 7 days."
@@ -52,7 +52,7 @@ test "with too few days, g says how far town is, and isn't a move" {
   _ = press(edit app, "jphhhh" + "hl".repeat(44))
   before = copy app
   expect message_on(press(edit app, "g")) == "Town is 5 days away, and you have 4 left."
-  expect app == App { ..before, message: app.message } and app.game.days == 4
+  expect app == App { ..before, message: app.message } and app.game().days == 4
   expect press(edit app, "u").contains("  5 days left")
 }
 
