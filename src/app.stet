@@ -40,7 +40,10 @@ pub data App {
   next_valley: u32? = none,
 }
 
-pub fn App.new(seed: u32) -> App { App { history: History.new(Game.new(seed)) } }
+// A game that she has yet to begin.
+pub fn App.new(seed: u32, best: Size? = none) -> App {
+  App { history: History.new(Game.new(seed)), best }
+}
 
 pub fn App.game(self) -> read Game { @history.game }
 
@@ -90,8 +93,7 @@ pub fn App.resume(record: Record) -> App {
       and identical(result.history.game_after(0), kept.summer_start)
   }
 
-  progress = record.progress
-    else return App { history: History.new(Game.new(record.seed)), best: record.best }
+  progress = record.progress else return App.new(record.seed, record.best)
   App {
     history: History.of(progress),
     best: record.best,
@@ -206,11 +208,12 @@ pub fn App.go_to_town(edit self) {
   }
 
   days = @game().days_to_town()
-  if @attempt(:go_to_town) {
-    @message = story.arrival(@game().side, days)
-  } else if days > @game().days {
-    @message = story.too_far(days, @game().days)
+  @history.make(:go_to_town) catch refusal {
+    @message = if refusal is :no_days { story.too_far(days, @game().days) } else { refusal.message }
+    return
   }
+
+  @message = story.arrival(@game().side, days)
 }
 
 pub fn App.next_forecast(edit self) {
@@ -280,7 +283,7 @@ pub fn App.retire(edit self) {
 pub fn App.start_over(edit self) {
   claim @best == old @best and @game().seed == old @game().seed and not @history.has_begun
 
-  self = App { history: History.new(Game.new(@game().seed)), best: @best }
+  self = App.new(@game().seed, @best)
 }
 
 pub fn App.handle_goods(edit self) {

@@ -29,7 +29,8 @@ test "looking, a refused move and an open box don't begin a game" {
 test "retiring or starting over ends the game under way" {
   expect record_after("jqry") == Record { seed: 7 }
   expect record_after(idle_game + each("", "r", "rjqry")) == Record { seed: 7, best: 30 }
-  expect App.resume(Record { seed: 7, best: 30 }) == App { ..App.new(7), best: 30 }
+  expect App.resume(Record { seed: 7, best: 30 })
+    == App { history: History.new(Game.new(7)), best: 30 }
 }
 
 test "she comes back walking, whatever was open" {

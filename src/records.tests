@@ -2,7 +2,7 @@ import ./app { App }
 import ./screens { first_trade, press }
 
 fn entry_after(keys: Str) -> Entry {
-  var app = App { ..App.new(7), best: 30 }
+  var app = App.new(7, best: 30)
   _ = press(edit app, keys)
   Entry { record: app.record(), played: Moment.from_ms(1_800_000_000_000) }
 }
