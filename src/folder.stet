@@ -3,7 +3,7 @@
 // locks.
 import io
 import settings
-import ./lobby { Listing, Summary }
+import ./lobby { Listing, Standing }
 import ./records { Entry }
 
 // Why a valley can't be opened.
@@ -44,8 +44,9 @@ fn seed_in(name: Str) -> u32? {
 // Returns none if the file has gone.
 fn listing_of(folder: Path, seed: u32) -> Listing? {
   found = read_file(folder, seed) catch _ { return unreadable_listing(folder, seed) }
-  entry = Entry.from_bytes(try found, seed) else return unreadable_listing(folder, seed)
-  Listing { seed, played: entry.played, summary: Summary.of(entry.record) }
+  (entry, current) = records.decode(try found, seed) else return unreadable_listing(folder, seed)
+  standing = current.map(each => Standing.of(each))
+  Listing { seed, played: entry.played, summary: :kept(standing, entry.record.best) }
 }
 
 fn unreadable_listing(folder: Path, seed: u32) -> Listing {

@@ -57,12 +57,8 @@ pub fn History.progress(self) -> Progress? {
 
 // Fails with a Refusal if there's a move that she couldn't have made.
 pub fn History.of(progress: Progress) -> History {
-  var earlier = List<Game>(), current = copy progress.summer_start
-  for move in progress.moves {
-    next = move.made_in(current)
-    earlier.push(replace(edit current, next))
-  }
-
+  var earlier = List<Game>()
+  current = progress.replay(before => earlier.push(before))
   History { game: current, earlier, moves: progress.moves, has_begun: true }
 }
 

@@ -1,16 +1,14 @@
 // The list of her valleys, and what the player can do to it.
-import ./records { Record }
+import ./game { Game }
 
 // How far a game under way has got.
 pub data Standing { summer: Int, days: Size, purse: Size }
 
-pub type Summary = unreadable | kept(standing: Standing?, best: Size?)
-
-pub fn Summary.of(record: Record) -> Summary {
-  progress = record.progress else return :kept(none, record.best)
-  played = progress.game() catch _ { return :unreadable }
-  :kept(Standing { summer: played.summer, days: played.days, purse: played.purse }, record.best)
+pub fn Standing.of(current: Game) -> Standing {
+  Standing { summer: current.summer, days: current.days, purse: current.purse }
 }
+
+pub type Summary = unreadable | kept(standing: Standing?, best: Size?)
 
 pub data Listing { seed: u32, played: Moment, summary: Summary }
 

@@ -12,10 +12,16 @@ pub data Progress {
   news: Text? = none,
 }
 
-// The game as she left it. Fails with a Refusal if there's a move that she couldn't have made.
-pub fn Progress.game(self) -> Game {
+// Returns the game as she left it, and passes on the one before each move. A caller that only reads
+// a file keeps none of those, since they're large. Fails with a Refusal if there's a move that she
+// couldn't have made.
+pub fn Progress.replay(self, on_earlier: fn(take Game)) -> Game {
   var current = copy @summer_start
-  for move in @moves { current = move.made_in(current) }
+  for move in @moves {
+    next = move.made_in(current)
+    on_earlier(replace(edit current, next))
+  }
+
   current
 }
 
@@ -49,18 +55,22 @@ pub fn Entry.to_bytes(self) -> List<u8> {
   contents
 }
 
-// Returns none if the contents were cut short or altered, are another valley's or can't be played.
-pub fn Entry.from_bytes(contents: [u8], seed: u32) -> Entry? {
+// Returns the entry, and the game that its moves lead to if one is under way. Returns none if the
+// contents were cut short or altered, are another valley's or can't be played.
+pub fn decode(contents: [u8], seed: u32) -> (Entry, Game?)? {
   end = try Size.of(contents.size - checksum_size)
   if contents.be32(end) != crc.crc32(0, contents[..end]) { return none }
 
   entry = try bytes.try_decode<Entry>(contents[..end])
   if entry.record.seed != seed { return none }
-  if entry.record.progress is some(progress) {
-    played = progress.game() catch _ { return none }
-    if played.seed != seed { return none }
-  }
 
+  progress = entry.record.progress else return (entry, none)
+  current = progress.replay(_ => {}) catch _ { return none }
+  if current.seed == seed { (entry, current) } else { none }
+}
+
+pub fn Entry.from_bytes(contents: [u8], seed: u32) -> Entry? {
+  (entry, _) = try decode(contents, seed)
   entry
 }
 
