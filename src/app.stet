@@ -6,7 +6,7 @@ import ./game { Game, Refusal }
 import ./goods { Good, good_count }
 import ./grid { Cell, Column, Direction }
 import ./history { History }
-import ./moves { Move, Way }
+import ./moves { Move, Transfer }
 import ./records { Entry, Progress, Record }
 import ./story
 import ./valley { Cover, Valley }
@@ -233,6 +233,6 @@ pub fn App.select_next(edit self, selected: Good, step: Int) {
   @switch_to(:handling(Good.all[(Int(selected) + step).floor_mod(good_count)]))
 }
 
-pub fn App.move_crates(edit self, good: Good, way: Way, crates: Int) {
-  _ = @attempt(:move_crates(good, way, crates))
+pub fn App.move_crates(edit self, good: Good, transfer: Transfer, crates: Int) {
+  _ = @attempt(:move_crates(good, transfer, crates))
 }

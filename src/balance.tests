@@ -9,20 +9,24 @@ const longest_ditch = 5
 
 // The first step toward `goal` from each cell that's joined to it. Unless `may_wade`, that's by
 // dry land, and it never crosses the border twice.
-fn ways_to(valley: Valley, goal: Cell, may_wade: Bool) -> Map<Cell, Direction> {
-  var ways = Map<Cell, Direction>(), queue = Deque<Cell>()
+fn first_steps_to(valley: Valley, goal: Cell, may_wade: Bool) -> Map<Cell, Direction> {
+  var first_steps = Map<Cell, Direction>(), queue = Deque<Cell>()
   queue.push_back(goal)
   while queue.pop_front() is some(cell) {
     for from in cell.neighbors() {
-      if from == goal or ways.has(from) or (valley.river.covers(from) and not may_wade) { continue }
+      if from == goal or first_steps.has(from) or (valley.river.covers(from) and not may_wade) {
+        continue
+      }
+
       if may_wade and remoteness(valley, from, goal) < remoteness(valley, cell, goal) { continue }
-      ways[from] =
-        Direction.all.first_where(way => from.toward(way) == some(cell)) else panic("they touch")
+      first_steps[from] = Direction.all.first_where(
+        direction => from.toward(direction) == some(cell)
+      ) else panic("they touch")
       queue.push_back(from)
     }
   }
 
-  ways
+  first_steps
 }
 
 fn remoteness(valley: Valley, cell: Cell, goal: Cell) -> Int {
@@ -32,9 +36,9 @@ fn remoteness(valley: Valley, cell: Cell, goal: Cell) -> Int {
 
 // Returns false if she can't get there.
 fn go_to(edit player: Game, goal: Cell, may_wade: Bool = false) -> Bool {
-  ways = ways_to(player.valley, goal, may_wade)
+  first_steps = first_steps_to(player.valley, goal, may_wade)
   while player.at != goal {
-    player.walk(ways.get(player.at) else return false) catch _ { return false }
+    player.walk(first_steps.get(player.at) else return false) catch _ { return false }
   }
 
   true

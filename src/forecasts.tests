@@ -51,8 +51,9 @@ fn wander(edit played: Game, edit rng: Rng) {
   goal = rng.choice(changing) else return
   while played.at != goal and not rng.chance(0.03) {
     (dx, dy) = ((goal.x - played.at.x).sign(), (goal.y - played.at.y).sign())
-    way = Direction.all.max_by(each => 2 * dx * each.dx + dy * each.dy) else panic("there are ways")
-    played.walk(way) catch _ { return }
+    direction = Direction.all.max_by(each => 2 * dx * each.dx + dy * each.dy)
+      else panic("there are directions")
+    played.walk(direction) catch _ { return }
   }
 }
 
@@ -271,10 +272,10 @@ test "the bare banks that look crumbling are just those that a usual flood takes
 fn shortcuts(valley: Valley) -> List<List<Cell>> {
   var found = List<List<Cell>>()
   for from, start in valley.river.course {
-    for way in Direction.all {
+    for direction in Direction.all {
       var run = List<Cell>(), at = start
       while run.size <= 3 {
-        at = at.toward(way) else break
+        at = at.toward(direction) else break
         if valley.river.course.find(at) is some(to) {
           if to - from > run.size + 1 { found.push(run) }
           break

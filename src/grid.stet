@@ -35,8 +35,8 @@ pub fn Cell.neighbors(self) -> List<Cell> {
   claim every other: Cell { result.has(other) == @touches(other) }
 
   var cells = List<Cell>()
-  for way in Direction.all {
-    if @toward(way) is some(cell) { cells.push(cell) }
+  for direction in Direction.all {
+    if @toward(direction) is some(cell) { cells.push(cell) }
   }
 
   cells

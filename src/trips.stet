@@ -31,27 +31,27 @@ pub fn Game.days_to_town(self) -> Size {
   claim terminates
 
   proof there_is_always_a_way(self)
-  var ways: Ways = [none; cell_count], days: Size = 0
+  var days_from: DaysFrom = [none; cell_count], days: Size = 0
   loop {
     invariant every fewer: Int { fewer >= days or not @can_reach_town(@at, fewer) }
-    invariant ways[@at.index()] is none
-    invariant every cell: Cell { @is_searched(ways, cell, days) }
+    invariant days_from[@at.index()] is none
+    invariant every cell: Cell { @is_searched(days_from, cell, days) }
     decreases @days_by_the_source() - days
 
     for index in 0..cell_count {
-      invariant ways[@at.index()] is none
+      invariant days_from[@at.index()] is none
       invariant @at.index() >= index or not @can_reach_town(@at, days)
       invariant every other: Cell {
-        @is_searched(ways, other, if other.index() < index { days + 1 } else { days })
+        @is_searched(days_from, other, if other.index() < index { days + 1 } else { days })
       }
 
-      if ways[index] is not none { continue }
+      if days_from[index] is not none { continue }
 
       cell = Cell.at_index(index)
-      proof the_neighbors_decide(self, ways, cell, days)
-      if cell != town(@side) and not has_way_from(ways, cell, days) { continue }
+      proof the_neighbors_decide(self, days_from, cell, days)
+      if cell != town(@side) and not has_way_from(days_from, cell, days) { continue }
       if cell == @at { return days }
-      if @days_to_enter(cell) is some(step) { ways[index] = step + days }
+      if @days_to_enter(cell) is some(step) { days_from[index] = step + days }
     }
 
     days += 1
@@ -59,14 +59,14 @@ pub fn Game.days_to_town(self) -> Size {
 }
 
 // The fewest days that it takes to step onto each cell and go on to town, where that's known.
-type Ways = [Int?; cell_count]
+type DaysFrom = [Int?; cell_count]
 
-fn has_way_from(ways: Ways, cell: Cell, days: Int) -> Bool {
-  claim result == any next: Cell { cell.touches(next) and is_within(ways, next, days) }
+fn has_way_from(days_from: DaysFrom, cell: Cell, days: Int) -> Bool {
+  claim result == any next: Cell { cell.touches(next) and is_within(days_from, next, days) }
 
   Direction.all.any(
     direction => cell.toward(direction) is some(next)
-      and ways[next.index()] is some(needed)
+      and days_from[next.index()] is some(needed)
       and needed <= days
   )
 }

@@ -53,8 +53,8 @@ pub fn Valley.roots_at(self, cell: Cell) -> u8 {
       ) / 2
 
   var roots = @plot(cell).own_roots()
-  for way in Direction.all {
-    if cell.toward(way) is some(neighbor) { roots += @plot(neighbor).own_roots() / 2 }
+  for direction in Direction.all {
+    if cell.toward(direction) is some(neighbor) { roots += @plot(neighbor).own_roots() / 2 }
   }
 
   roots

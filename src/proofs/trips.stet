@@ -2,8 +2,8 @@
 part of game
 
 // Whether the cell's way is the quickest, or else it has none that takes fewer than `horizon` days.
-spec fn Game.is_searched(self, ways: Ways, cell: Cell, horizon: Int) -> Bool {
-  if ways[cell.index()] is some(needed) {
+spec fn Game.is_searched(self, days_from: DaysFrom, cell: Cell, horizon: Int) -> Bool {
+  if days_from[cell.index()] is some(needed) {
     @may_enter(cell) and every days: Int {
       @can_reach_town(cell, days) == (days + @step_days(cell) >= needed)
     }
@@ -12,20 +12,20 @@ spec fn Game.is_searched(self, ways: Ways, cell: Cell, horizon: Int) -> Bool {
   }
 }
 
-spec fn is_within(ways: Ways, cell: Cell, days: Int) -> Bool {
-  ways[cell.index()] is some(needed) and needed <= days
+spec fn is_within(days_from: DaysFrom, cell: Cell, days: Int) -> Bool {
+  days_from[cell.index()] is some(needed) and needed <= days
 }
 
 // Every step takes a day or more, so the ways that were found on earlier days are all that matter.
-proof fn the_neighbors_decide(game: Game, ways: Ways, cell: Cell, days: Int) {
-  require days >= 0, every other: Cell { game.is_searched(ways, other, days) }
+proof fn the_neighbors_decide(game: Game, days_from: DaysFrom, cell: Cell, days: Int) {
+  require days >= 0, every other: Cell { game.is_searched(days_from, other, days) }
   claim game.can_reach_town(cell, days)
     == (cell == town(game.side)
-      or any next: Cell { cell.touches(next) and is_within(ways, next, days) })
+      or any next: Cell { cell.touches(next) and is_within(days_from, next, days) })
 
   // A way is known by now just if she could step there and still reach town in time.
   prove every next: Cell {
-    is_within(ways, next, days)
+    is_within(days_from, next, days)
       == (game.may_enter(next) and game.can_reach_town(next, days - game.step_days(next)))
   }
 }
