@@ -13,11 +13,11 @@ import ./river { Kingdom }
 import ./screens { app_with, frame_after, glyph_at, message_on, press, screen_after }
 import ./valley { Cover, Valley }
 
-fn kingdom(played: Game, cell: Cell) -> Kingdom? { played.valley.river.kingdom_at(cell) }
+fn kingdom(current: Game, cell: Cell) -> Kingdom? { current.valley.river.kingdom_at(cell) }
 
-fn wintered(take played: Game, flood: Flood) -> Game {
-  played.pass_winter(flood)
-  played
+fn wintered(take current: Game, flood: Flood) -> Game {
+  current.pass_winter(flood)
+  current
 }
 
 // A real valley after up to three more springs, with willows and ditches of every age.
@@ -43,32 +43,32 @@ fn work(edit worked: Valley, cell: Cell, cover: Cover) {
 }
 
 // She heads for a cell that a high flood would change, and may stop short of it.
-fn wander(edit played: Game, edit rng: Rng) {
-  spring = played.valley.spring(:high)
+fn wander(edit current: Game, edit rng: Rng) {
+  spring = current.valley.spring(:high)
   changing = grid.all_cells().filter(
-    cell => not played.valley.river.covers(cell) and spring.fate(cell) != kingdom(played, cell)
+    cell => not current.valley.river.covers(cell) and spring.fate(cell) != kingdom(current, cell)
   )
   goal = rng.choice(changing) else return
-  while played.at != goal and not rng.chance(0.03) {
-    (dx, dy) = ((goal.x - played.at.x).sign(), (goal.y - played.at.y).sign())
+  while current.at != goal and not rng.chance(0.03) {
+    (dx, dy) = ((goal.x - current.at.x).sign(), (goal.y - current.at.y).sign())
     direction = Direction.all.max_by(each => 2 * dx * each.dx + dy * each.dy)
       else panic("there are directions")
-    played.walk(direction) catch _ { return }
+    current.walk(direction) catch _ { return }
   }
 }
 
 // She has left crates here and there. In some games she keeps enough coins to carry them across.
 fn game_at_stake(seed: Int) -> Game {
   var rng = random.new(seed)
-  var played = Game.in_valley(worked_valley(edit rng), u32(seed))
-  for _ in 0..3 { played.buy(:wool) }
-  if rng.chance(0.5) { played.buy(:amber) }
+  var current = Game.in_valley(worked_valley(edit rng), u32(seed))
+  for _ in 0..3 { current.buy(:wool) }
+  if rng.chance(0.5) { current.buy(:amber) }
   for good in [Good.wool, :amber, :wool] {
-    wander(edit played, edit rng)
-    played.store(good) catch _ {}
+    wander(edit current, edit rng)
+    current.store(good) catch _ {}
   }
 
-  played
+  current
 }
 
 fn style_at(frame: Frame, cell: Cell) -> Style {
@@ -109,8 +109,9 @@ test "the map's marks come true, in every cell and for every flood" {
   expect stores_seen.size == 3
 }
 
-fn crates_on(played: Game, cell: Cell, good: Good) -> Int {
-  played.stored_at(cell).count(good) + if cell == played.at { played.pack.count(good) } else { 0 }
+fn crates_on(current: Game, cell: Cell, good: Good) -> Int {
+  current.stored_at(cell).count(good)
+    + if cell == current.at { current.pack.count(good) } else { 0 }
 }
 
 // What has become of her crates, going only by where they were and where they are.
@@ -195,9 +196,9 @@ fn panel_figure(screen: Str, word: Str) -> Int? {
   entry.cut(' ').0.trim_suffix(",").to_int()
 }
 
-fn screen_looking_at(played: Game, cell: Cell) -> Text {
-  survey = Survey { cursor: cell, sketch: played.valley }
-  screen_after(App { ..app_with(played), mode: :surveying(survey) }, "")
+fn screen_looking_at(current: Game, cell: Cell) -> Text {
+  survey = Survey { cursor: cell, sketch: current.valley }
+  screen_after(App { ..app_with(current), mode: :surveying(survey) }, "")
 }
 
 test "the panel's three fates come true, in every cell" {
@@ -293,9 +294,9 @@ fn shortcuts(valley: Valley) -> List<List<Cell>> {
 fn about_to_finish(take valley: Valley, ditch: [Cell]) -> Game {
   for cell in ditch[..ditch.size - 1] { work(edit valley, cell, :ditch) }
 
-  var played = Game.in_valley(valley)
-  walk_to(edit played, ditch[ditch.size - 1])
-  played
+  var current = Game.in_valley(valley)
+  walk_to(edit current, ditch[ditch.size - 1])
+  current
 }
 
 // The floods in which a player expects the river to take her ditch, going by these words alone.

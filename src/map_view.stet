@@ -17,6 +17,7 @@ const peddler_style = Style { color: dark, background: bright, bold: true }
 const cursor_style = Style { color: dark, background: :rgb(90, 240, 240), bold: true }
 const town_style = Style { color: bright, background: :rgb(170, 50, 60), bold: true }
 const store_style = Style { color: dark, background: :rgb(250, 210, 70), bold: true }
+const lost_style = Style { color: bright, background: :rgb(170, 50, 60), bold: true }
 const water_style = Style { color: :rgb(150, 205, 250), background: :rgb(30, 100, 185) }
 const flooded_style = Style { color: :rgb(170, 195, 210), background: :rgb(84, 118, 136) }
 const changing_style = Style { color: bright, background: :rgb(165, 70, 190), bold: true }
@@ -98,7 +99,7 @@ fn scenery_tile(valley: Valley, cell: Cell, overlay: Overlay?) -> Tile {
 
 fn store_tile(valley: Valley, cell: Cell, overlay: Overlay?) -> Tile {
   spring = spring_over(cell, overlay) else return Tile { glyph: "[]", style: store_style }
-  if spring.washes(cell) { return Tile { glyph: "!!", style: town_style } }
+  if spring.washes(cell) { return Tile { glyph: "!!", style: lost_style } }
   Tile { glyph: "[]", style: forecast_tile(valley, cell, spring)?.style else store_style }
 }
 

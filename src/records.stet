@@ -33,7 +33,8 @@ pub fn Record.without_news(self) -> Record {
   Record { ..self, progress: @progress.map(progress => Progress { ..progress, news: none }) }
 }
 
-// What a valley's file holds, followed by a checksum. `played` gives its place in the list.
+// What a valley's file holds, followed by a checksum. `played` is when she last played there, which
+// gives its place in the list.
 pub data Entry { record: Record, played: Moment }
 pub Entry is Bytes { is_saved = true }
 

@@ -9,13 +9,13 @@ pub fn App.record(self) -> Record {
 
   // Once a flood shows, all that's kept is the summer after it, with no move to undo.
   claim if @mode is :flooding(_) {
-    result.progress is some(kept)
-      and kept.moves.is_empty()
-      and kept.summer_start.summer == @game().summer + 1
+    result.progress is some(saved)
+      and saved.moves.is_empty()
+      and saved.summer_start.summer == @game().summer + 1
       and game.has_wintered(
         @game(),
         @game().valley.spring(@game().coming_flood()),
-        kept.summer_start,
+        saved.summer_start,
       )
   }
 
@@ -42,9 +42,9 @@ pub fn App.resume(record: Record) -> App {
       and result.forecast is none
   }
 
-  claim if succeeds and record.progress is some(kept) {
-    result.history.moves == kept.moves
-      and identical(result.history.game_after(0), kept.summer_start)
+  claim if succeeds and record.progress is some(saved) {
+    result.history.moves == saved.moves
+      and identical(result.history.game_after(0), saved.summer_start)
   }
 
   progress = record.progress else return App.new(record.seed, record.best)
@@ -68,8 +68,8 @@ pub proof fn she_finds_it_as_she_left_it(left: App) {
 }
 
 // Coming back to a valley doesn't count as playing there.
-pub proof fn coming_back_keeps_its_place(kept: Entry, now: Moment) {
-  claim if App.resume(kept.record) returns back and back.game().seed == kept.record.seed {
-    kept.updated(back.record(), now).played == kept.played
+pub proof fn coming_back_keeps_its_place(entry: Entry, now: Moment) {
+  claim if App.resume(entry.record) returns back and back.game().seed == entry.record.seed {
+    entry.updated(back.record(), now).played == entry.played
   }
 }

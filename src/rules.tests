@@ -57,15 +57,15 @@ type Books {
   last_shore: Kingdom,
 }
 
-fn Books.check(self, played: Game) {
-  expect played.purse == @coins
+fn Books.check(self, current: Game) {
+  expect current.purse == @coins
   for good in Good.all {
-    expect played.pack.count(good) == @pack.count(each => each == good)
+    expect current.pack.count(good) == @pack.count(each => each == good)
   }
 
-  expect grid.all_cells().sum(cell => played.stored_at(cell).total()) == @ground.size
+  expect grid.all_cells().sum(cell => current.stored_at(cell).total()) == @ground.size
   for (cell, good) in @ground {
-    expect played.stored_at(cell).count(good) == @ground.count(crate => crate == (cell, good))
+    expect current.stored_at(cell).count(good) == @ground.count(crate => crate == (cell, good))
   }
 }
 
@@ -73,55 +73,55 @@ fn Books.unpack(edit self, good: Good) {
   _ = @pack.remove(@pack.find(good) else panic("she moved a crate that she didn't have"))
 }
 
-fn Books.walk(edit self, edit played: Game, direction: Direction) {
-  played.walk(direction)
-  shore = played.valley.river.kingdom_at(played.at) else return
+fn Books.walk(edit self, edit current: Game, direction: Direction) {
+  current.walk(direction)
+  shore = current.valley.river.kingdom_at(current.at) else return
   if shore != @last_shore {
-    @coins -= @pack.sum(good => Int(played.market.prices_of(good).duty))
+    @coins -= @pack.sum(good => Int(current.market.prices_of(good).duty))
   }
 
   @last_shore = shore
 }
 
-fn Books.put_down(edit self, edit played: Game, good: Good) {
-  if played.is_in_town() {
-    played.sell(good)
-    prices = played.market.prices_of(good)
+fn Books.put_down(edit self, edit current: Game, good: Good) {
+  if current.is_in_town() {
+    current.sell(good)
+    prices = current.market.prices_of(good)
     @coins += if good.maker == @last_shore { prices.home } else { prices.abroad }
   } else {
-    played.store(good)
-    @ground.push((played.at, good))
+    current.store(good)
+    @ground.push((current.at, good))
   }
 
   @unpack(good)
 }
 
-fn Books.pick_up(edit self, edit played: Game, good: Good) {
-  if played.is_in_town() {
-    played.buy(good)
-    @coins -= played.market.prices_of(good).home
+fn Books.pick_up(edit self, edit current: Game, good: Good) {
+  if current.is_in_town() {
+    current.buy(good)
+    @coins -= current.market.prices_of(good).home
   } else {
-    played.fetch(good)
+    current.fetch(good)
     _ = @ground.remove(
-      @ground.find((played.at, good)) else panic("she fetched a crate that wasn't there")
+      @ground.find((current.at, good)) else panic("she fetched a crate that wasn't there")
     )
   }
 
   @pack.push(good)
 }
 
-fn Books.winter(edit self, edit played: Game) {
-  forecast = played.valley.spring(played.coming_flood())
-  outcome = played.outcome(forecast)
+fn Books.winter(edit self, edit current: Game) {
+  forecast = current.valley.spring(current.coming_flood())
+  outcome = current.outcome(forecast)
   crates = @pack.size + @ground.size
   expect outcome.moved.total() + outcome.stayed.total() + outcome.lost.total() == crates
 
   @ground.retain(((cell, _)) => not forecast.washes(cell))
-  if forecast.fate(played.at) is some(kingdom) { @last_shore = kingdom } else { @pack.clear() }
+  if forecast.fate(current.at) is some(kingdom) { @last_shore = kingdom } else { @pack.clear() }
   expect outcome.lost.total() == crates - @pack.size - @ground.size
 
-  played.pass_winter(played.coming_flood())
-  expect played.valley.river.course == forecast.after.river.course
+  current.pass_winter(current.coming_flood())
+  expect current.valley.river.course == forecast.after.river.course
 }
 
 // She heads for the towns in turn, with detours, so that she often trades and crosses.
@@ -136,30 +136,30 @@ fn heading(from: Cell, goal: Cell) -> Direction {
 test "ten summers of random play keep the border, the crates and the coins right" {
   set_time_limit(120s)
   seed = u32(each(0..12))
-  var rng = random.new(seed), played = Game.new(seed), goal = Kingdom.quibble
+  var rng = random.new(seed), current = Game.new(seed), goal = Kingdom.quibble
   var books = Books { coins: game.starting_coins, last_shore: :quibble }
   loop {
-    check_border(played.valley)
+    check_border(current.valley)
     for _ in 0..200 {
-      if played.at == town(goal) and rng.chance(0.2) { goal = goal.other() }
+      if current.at == town(goal) and rng.chance(0.2) { goal = goal.other() }
 
       good = Good.all[rng.below(4)]
       match rng.below(50) {
-        0 => played.dig()
-        1 => played.plant()
-        2..=4 => books.walk(edit played, Direction.all[rng.below(4)])
-        5..=10 => books.put_down(edit played, good)
-        11..=29 => books.pick_up(edit played, good)
-        else => if played.at != town(goal) {
-          books.walk(edit played, heading(played.at, town(goal)))
+        0 => current.dig()
+        1 => current.plant()
+        2..=4 => books.walk(edit current, Direction.all[rng.below(4)])
+        5..=10 => books.put_down(edit current, good)
+        11..=29 => books.pick_up(edit current, good)
+        else => if current.at != town(goal) {
+          books.walk(edit current, heading(current.at, town(goal)))
         }
       } catch _ {}  // A refusal leaves the books as they were, and so it must the game.
 
-      books.check(played)
+      books.check(current)
     }
 
-    if played.is_last_summer() { return }
-    books.winter(edit played)
-    books.check(played)
+    if current.is_last_summer() { return }
+    books.winter(edit current)
+    books.check(current)
   }
 }

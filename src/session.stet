@@ -14,8 +14,12 @@ pub type Page = choosing(Lobby) | playing(App)
 pub fn start(seed: u32?) -> Page {
   if seed is some(number) { return :playing(enter(number)) }
 
-  kept = Lobby.new(folder.list())
-  if kept.listings.is_empty() { :playing(enter(kept.seed_for(:unlisted))) } else { :choosing(kept) }
+  valleys = Lobby.new(folder.list())
+  if valleys.listings.is_empty() {
+    :playing(enter(valleys.seed_for(:unlisted)))
+  } else {
+    :choosing(valleys)
+  }
 }
 
 // Opens a valley, and takes up its game if it has one.
@@ -35,17 +39,17 @@ fn enter(seed: u32) -> App {
 // Every pass of the view starts by acting on what the one before it did. A key's last pass only
 // draws, so this all happens before the screen changes.
 pub fn show(edit page: Page) {
-  if edit page is :choosing(kept) and kept.choice.take() is some(choice) {
-    entered = enter(kept.seed_for(choice)) catch obstacle {
-      kept.message = story.obstacle(obstacle)
-      return view.show_lobby(edit kept)
+  if edit page is :choosing(valleys) and valleys.choice.take() is some(choice) {
+    entered = enter(valleys.seed_for(choice)) catch obstacle {
+      valleys.message = story.obstacle(obstacle)
+      return view.show_lobby(edit valleys)
     }
 
     page = :playing(entered)
   }
 
   match edit page {
-    :choosing(kept) => view.show_lobby(edit kept)
+    :choosing(valleys) => view.show_lobby(edit valleys)
     :playing(app) => show_game(edit app)
   }
 }

@@ -80,7 +80,7 @@ fn main_screen(edit app: App) {
 
   map_and_panels(app)
   legend(app.forecast)
-  ui.label(news(app.game()), style: Style { italic: true })
+  ui.label(decree_line(app.game()), style: Style { italic: true })
   ui.column(height: :fixed(2), () => ui.text(app.message, style: Style { bold: true }))
 
   match app.mode {
@@ -142,7 +142,8 @@ fn status(current: Game) -> Text {
   "Summer {current.summer}/{game.last_summer} in {current.side.title}  {days} left  {coins}  {pack}"
 }
 
-fn news(current: Game) -> Text {
+// Next summer's decree, or a reminder to sell if there's no next summer.
+fn decree_line(current: Game) -> Text {
   if current.is_last_summer() {
     story.last_call
   } else {
@@ -155,7 +156,7 @@ pub proof fn a_proclamation_comes_true(current: Game, next: Game) {
   require next.seed == current.seed, next.summer == current.summer + 1
 
   spec found = next.market.prices_of(current.coming_decree().good)
-  claim news(current).ends_with(": its price is {found.abroad}, its duty {found.duty}.")
+  claim decree_line(current).ends_with(": its price is {found.abroad}, its duty {found.duty}.")
 }
 
 fn legend(forecast: Flood?) {

@@ -11,11 +11,11 @@ import ./screens {
 import ./story
 
 // The line below the status line, the map and the legend.
-fn news_on(screen: Str) -> Text { screen.lines()[grid.height + 2].trim() }
+fn decree_line_on(screen: Str) -> Text { screen.lines()[grid.height + 2].trim() }
 
 // The proclamation in this valley and summer, if she has spent every winter in town.
 fn proclaimed_in(seed: u32, summer: Int) -> Text {
-  news_on(screen_after(App.new(seed), camp_until(summer)))
+  decree_line_on(screen_after(App.new(seed), camp_until(summer)))
 }
 
 // The prices that she finds there.
@@ -82,7 +82,7 @@ test "every summer's prices and duties are just what she was told the summer bef
     var screen = press(edit app, "")
     expect prices_on(screen) == [cheap, dear, cheap, dear]
     while not app.game().is_last_summer() {
-      sentence = news_on(screen)
+      sentence = decree_line_on(screen)
       screen = press(edit app, "wy\r")
       expect (sentence, prices_on(screen)) == (sentence, prices_promised_by(sentence))
       sentences.add(sentence)
