@@ -51,6 +51,9 @@ pub fn Bank.wear_after(self, flood: Flood) -> Size {
   if @gives_way(flood) { Size(soil) } else { max(@wear + @scour(flood), 0) }
 }
 
+// These two follow from the claim on `gives_way`. They stay because that one only restates the
+// rule, and these would catch a change to the rule or its figures that harmed the player.
+
 // A bank that holds would also hold with more roots, firmer soil, a gentler bend, less wear or a
 // lower flood. So nothing that the player does to protect a bank can bring it down.
 pub proof fn a_safer_bank_holds(bank: Bank, flood: Flood, safer: Bank, lower: Flood) {

@@ -86,7 +86,8 @@ pub fn Game.in_valley(take valley: Valley, seed: u32 = 0) -> Game {
   Game { seed, valley, at: town(:quibble), side: :quibble, market: Market.usual() }
 }
 
-// In every summer, whatever she has dug, each town is in its own kingdom and no flood wets it.
+// In every summer, whatever she has dug, each town is in its own kingdom and no flood wets it. That
+// follows from Game's claims, but the proofs about winters and the map's marks need it stated.
 pub proof fn the_towns_are_safe(game: Game, kingdom: Kingdom, flood: Flood) {
   claim game.valley.river.kingdom_at(town(kingdom)) == some(kingdom)
   claim if game.valley.spring(flood) returns spring { not spring.washes(town(kingdom)) }
@@ -112,7 +113,8 @@ pub fn Game.walk(edit self, direction: Direction) {
   claim @purse == old @purse - if @side == old @side { 0 } else { @market.duty_on(@pack) }
   claim identical(self, Game { ..old self, at: @at, side: @side, days: @days, purse: @purse })
 
-  // She can't be charged for crossing a border that she couldn't see.
+  // She can't be charged for crossing a border that she couldn't see. The claim on her purse would
+  // allow that, since it doesn't say when her side changes.
   claim if not (old self).is_wading() { @side == old @side and @purse == old @purse }
 
   // Nor can she be charged before she has landed.

@@ -76,8 +76,6 @@ pub fn Market.duty_on(self, load: Load) -> Int {
       + load.count(:amber) * @prices_of(:amber).duty
       + load.count(:salt) * @prices_of(:salt).duty
       + load.count(:silk) * @prices_of(:silk).duty
-  claim result >= 0
-  claim if load.is_empty() { result == 0 }
 
   Good.all.sum(good => load.count(good) * @prices_of(good).duty)
 }

@@ -9,7 +9,8 @@ pub fn Game.go_to_town(edit self) {
       and (old self).is_quickest_trip(old @days - @days)
   }
 
-  // No trip ends in the other kingdom, or takes no time.
+  // No trip ends in the other kingdom, or takes no time. The claims above imply that, but this one
+  // would also catch a slip in `town` or in the spec functions that they rely on.
   claim if succeeds {
     @valley.river.kingdom_at(@at) == some(old @side) and @days < old @days
   }

@@ -129,6 +129,7 @@ pub fn Valley.spring(self, flood: Flood) -> Spring {
     }
   }
 
+  // This follows from the claims above, but the proof of `Game.pass_winter` needs it stated.
   claim if @is_walled() { result.after.is_walled() }
 
   var spread: Spread = [none; cell_count]
