@@ -27,8 +27,9 @@ None.
 13. Whatever is cut short or altered is never played or written over, and the program writes nowhere
     but in its own folder. There's one limit: a file that's replaced between a save's look at it and
     that save's write is written over.
-14. The list is in the order in which I last changed each valley's game or best. So a visit in which I
-    only look never changes it, even if I read the spring's news or the file is written again.
+14. The list has first the valley whose game or best I changed last, and so on down. So a visit in
+    which I only look never changes its order, even if I read the spring's news or the file is
+    written again.
 
 ## Other rules that a player would notice
 The help page gives the rule for erosion and the days that things take.
@@ -70,11 +71,10 @@ The help page gives the rule for erosion and the days that things take.
 - **Warnings.** A bare bank looks crumbling if a usual flood would take it. Under a forecast, a store
   that would change country has the color of `$$`. A line of the camp box is red if she'd swim or lose
   a crate.
-- **Decrees.** From the second summer, a decree changes one good's price abroad, its duty or both,
-  for that summer only. It's proclaimed the summer before, in the name of the kingdom that imports the
-  good, with the price and the duty that will apply, and no word of rising or falling. A craze raises
-  both, a crackdown doubles the duty, and a glut takes a third off the price, to the nearest coin. Each
-  starts from the usual figures, and a changed duty is charged on both banks.
+- **Decrees.** A decree lasts one summer. It's proclaimed in the name of the kingdom that imports the
+  good, with no word of rising or falling. A craze raises the price abroad and the duty, a crackdown
+  doubles the duty, and a glut takes a third off the price abroad, to the nearest coin. Each starts
+  from the usual figures, and a changed duty is charged on both banks.
 - **Keys.** Esc leaves the help, the looking cursor or a box that she opened, even if another key
   follows at once. The exceptions are `O` and `[`: terminals begin other keys with Esc and one of
   those, so Esc is then ignored. Alt and any other letter count as Esc and that letter. While she
@@ -83,14 +83,20 @@ The help page gives the rule for erosion and the days that things take.
 - **A game under way** begins with her first step, trade, ditch, willow or camp, and lasts until she
   retires or starts over, even if she undoes every move. Looking and refused moves don't begin one.
   A valley with no game and no best purse isn't kept or listed.
-- **Coming back.** The spring's news greets her only if she left during the flood, and only once. A
-  valley with no game under way opens with the help, except after `r` and `v`.
+- **Coming back.** She comes back walking, whatever was open. If she left during the flood, she's in
+  the next summer, and the spring's news greets her, just once. A valley with no game under way opens
+  with the help, except after `r` and `v`.
+- **In the list,** up and down (or `k` and `j`) choose, Enter plays, `n` starts a valley that's not
+  listed, and `q` quits.
 - **A valley is open** in a copy of the program from the moment that it's shown, before any move,
   until that copy ends or goes on to the next valley. The list holds none open.
 - **A file that can't be read** includes one that she may not read, and one that was another valley's.
-  It takes its place in the list by when it was last changed.
+  The list says "can't be read", and places it by when it was last changed.
+- **A valley that's refused** ends the program with 1 if she gave its number, and the message names any
+  file that can't be read. From the list or by `v`, she's told on the screen and stays where she is.
 - **Saving.** The valley's file is looked at with each save, in the quit box, and as she leaves the
   valley in any way, even if she has made no move. One that has been removed is then written again.
-  A save fails if the file is no longer the one that this copy last read or wrote, as when another
-  copy played there while this one had no folder. One that fails is tried again several times a
-  second, and as she leaves the valley.
+  A save fails if there's no folder to use, or if the file is no longer the one that this copy last
+  read or wrote, as when another copy played there while this one had no folder. One that fails is
+  tried again several times a second, and as she leaves the valley. It doesn't stop Ctrl-Z, and the
+  warning shows after `fg`. After a signal to stop, the program ends as soon as it has saved.
