@@ -1,4 +1,5 @@
-// Plays at random in real valleys, and checks the rules in NOTES.md against books of its own.
+// Plays at random in real valleys, and checks NOTES.md's rules on the border, duty and crates
+// against books of its own.
 import random
 import ./game { Game, town }
 import ./goods { Good }
